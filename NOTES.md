@@ -1,0 +1,17 @@
+# Notes
+
+## Open questions
+SPEC.md leaves these open. Each has the answer that the package gives today.
+- **Does a sign after an operator start a new element?** Read literally, the rule would split `[2 * -3]` and leave `2 *` unfinished. Here a sign starts an element only where the one before it is complete, so that is `[-6]`.
+- **Does an empty range count as a row?** Yes: `1:0` has one row and no columns, so `[1:0; 1 2]` is refused. MATLAB drops such a row, which would move the later rows up unnoticed. Only a 0x0 block, such as `[]`, fits anywhere.
+- **May text follow `...` on its line?** No. MATLAB ignores it, but then `1 2 ... 10` would lose its 10 unnoticed.
+- **What is a range with a step of 0?** It's refused, since it has no count. MATLAB makes it empty.
+
+## Rules that always hold
+1. Every matrix that I get back is a rectangle.
+2. Joining blocks never pads a row, and never drops or reorders an element.
+3. If my blocks don't fit, I'm shown the two whose sizes disagree.
+4. Inside brackets, a sign with a space before it and none after starts a new element: `[1 -2]` has two, and `[1 - 2]` has one.
+5. Nothing is rounded: `0.1 + 0.2` is `0.3`.
+6. A range has every step that doesn't pass its end, and no other: `0:0.1:0.3` has four elements.
+7. A range over the size limit is refused before any of it is built.
