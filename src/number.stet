@@ -1,0 +1,119 @@
+// Exact fractions of any size.
+//
+// The claims compare fractions by cross-multiplying, since a/b == c/d just when a*d == c*b.
+
+import big { Integer }
+
+// A fraction in its lowest terms, with the sign on the numerator, so `==` compares values.
+pub type Number { pub readonly numerator: Integer, pub readonly denominator: Integer }
+  claim @denominator.value() > 0
+
+pub Number is Equal
+
+// Prints as "-3" or "1/3", which reads back as the same number.
+pub Number is Shown {
+  fn text(self) -> Text {
+    if @is_whole() { "{@numerator}" } else { "{@numerator}/{@denominator}" }
+  }
+}
+
+pub spec fn Number.top(self) -> Int { @numerator.value() }
+pub spec fn Number.bottom(self) -> Int { @denominator.value() }
+
+// Whether this number is exactly top/bottom.
+pub spec fn Number.is_ratio(self, top: Int, bottom: Int) -> Bool {
+  @top() * bottom == top * @bottom()
+}
+
+pub fn Number.from_int(value: Int) -> Number {
+  claim result.top() == value and result.bottom() == 1
+
+  Number.from_integer(Integer.from_int(value))
+}
+
+pub fn Number.from_integer(take value: Integer) -> Number {
+  claim result.top() == (old value).value() and result.bottom() == 1
+
+  Number { numerator: value, denominator: Integer.from_int(1) }
+}
+
+// Returns numerator/denominator, or none if the denominator is 0.
+pub fn Number.fraction(numerator: Integer, denominator: Integer) -> Number? {
+  claim (result is none) == (denominator.value() == 0)
+  claim if result is some(number) { number.is_ratio(numerator.value(), denominator.value()) }
+
+  if denominator.is_zero() { return none }
+  if denominator.negative { return lowest_terms(numerator.neg(), denominator.neg()) }
+  lowest_terms(numerator, denominator)
+}
+
+fn lowest_terms(take numerator: Integer, take denominator: Integer) -> Number {
+  proved require denominator.value() > 0
+  claim result.is_ratio((old numerator).value(), (old denominator).value())
+
+  if denominator.to_int() == 1 { return Number { numerator, denominator } }
+
+  common = numerator.magnitude.gcd(denominator.magnitude).to_integer()
+  Number { numerator: divide_out(numerator, common), denominator: divide_out(denominator, common) }
+}
+
+// The library doesn't prove that its gcd divides both numbers, so that's checked here.
+fn divide_out(value: Integer, factor: Integer) -> Integer {
+  claim factor.value() != 0 and result.value() * factor.value() == value.value()
+
+  division = value.div_rem_floor(factor) else panic("a denominator's factor is never 0")
+  if not division.remainder.is_zero() { panic("a common factor leaves no remainder") }
+  division.quotient
+}
+
+pub fn Number.is_whole(self) -> Bool { @denominator.to_int() == 1 }
+
+// Returns none if the number isn't whole, or doesn't fit in an Int.
+pub fn Number.to_int(self) -> Int? {
+  if @is_whole() { @numerator.to_int() } else { none }
+}
+
+// Returns the nearest float, or none if that would be infinite.
+pub fn Number.to_float(self) -> F64? { @numerator.divide_to_float(@denominator) }
+
+pub fn Number.neg(self) -> Number {
+  claim result.is_ratio(-@top(), @bottom())
+
+  Number { numerator: @numerator.neg(), denominator: @denominator }
+}
+
+pub fn Number.add(self, other: Number) -> Number {
+  claim result.is_ratio(
+    @top() * other.bottom() + other.top() * @bottom(),
+    @bottom() * other.bottom(),
+  )
+
+  numerator = @numerator.mul(other.denominator).add(other.numerator.mul(@denominator))
+  lowest_terms(numerator, @denominator.mul(other.denominator))
+}
+
+pub fn Number.sub(self, other: Number) -> Number {
+  claim result.is_ratio(
+    @top() * other.bottom() - other.top() * @bottom(),
+    @bottom() * other.bottom(),
+  )
+
+  numerator = @numerator.mul(other.denominator).sub(other.numerator.mul(@denominator))
+  lowest_terms(numerator, @denominator.mul(other.denominator))
+}
+
+pub fn Number.mul(self, other: Number) -> Number {
+  claim result.is_ratio(@top() * other.top(), @bottom() * other.bottom())
+
+  lowest_terms(@numerator.mul(other.numerator), @denominator.mul(other.denominator))
+}
+
+// Returns none if `divisor` is 0.
+pub fn Number.div(self, divisor: Number) -> Number? {
+  claim (result is none) == (divisor.top() == 0)
+  claim if result is some(quotient) {
+    quotient.is_ratio(@top() * divisor.bottom(), @bottom() * divisor.top())
+  }
+
+  Number.fraction(@numerator.mul(divisor.denominator), @denominator.mul(divisor.numerator))
+}
