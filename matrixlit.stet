@@ -2,6 +2,10 @@
 
 pub module
 
+import ./src/matrix
 import ./src/number
 
 pub type Number = number.Number
+pub type Matrix = matrix.Matrix
+pub type Shape = matrix.Shape
+pub type RaggedRow = matrix.RaggedRow

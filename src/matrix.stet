@@ -1,0 +1,142 @@
+// Rectangles of numbers, and the two ways to join them.
+
+import ./number { Number }
+
+pub data Shape { rows: Size, columns: Size }
+
+pub Shape is Shown {
+  fn text(self) -> Text { "{@rows}x{@columns}" }
+}
+
+// `width` is stored because a matrix with no rows still has one.
+pub type Matrix { pub readonly rows: List<List<Number>>, pub readonly width: Size }
+  // Every matrix is a rectangle, however it was made.
+  claim every row in @rows { row.size == @width }
+
+pub Matrix is Equal
+
+// The row at `index`, counted from 0, isn't as long as the first row.
+pub data RaggedRow { index: Size }
+
+pub RaggedRow is Shown {
+  fn text(self) -> LogLine {
+    "the row at index {@index} differs in length from the first row"
+  }
+}
+
+// Returns the matrix with no rows and no columns, which is written [].
+pub fn Matrix.empty() -> Matrix { Matrix { rows: [], width: 0 } }
+
+pub fn Matrix.from_number(take number: Number) -> Matrix { Matrix.from_row([number]) }
+
+pub fn Matrix.from_row(take row: List<Number>) -> Matrix { Matrix { width: row.size, rows: [row] } }
+
+pub fn Matrix.from_rows(take rows: List<List<Number>>) -> Matrix fails RaggedRow {
+  claim succeeds == every row in old rows { row.size == (old rows)[0].size }
+  claim if succeeds { result.rows == old rows }
+
+  width = rows.first()?.size else 0
+  if rows.find_where(row => row.size != width) is some(index) { fail RaggedRow { index } }
+  Matrix { rows, width }
+}
+
+// Makes each element from its row and column, counted from 0.
+pub fn Matrix.filled_by<E>(shape: Shape, element: fn(Size, Size) -> Number fails E) -> Matrix
+    fails E {
+  claim if succeeds { result.shape() == shape }
+
+  var rows = List<List<Number>>()
+  for row_index in 0..shape.rows {
+    var row = List<Number>()
+    row.reserve(shape.columns)
+    for column in 0..shape.columns { row.push(element(row_index, column)) }
+    rows.push(row)
+  }
+
+  Matrix { rows, width: shape.columns }
+}
+
+pub fn Matrix.shape(self) -> Shape { Shape { rows: @rows.size, columns: @width } }
+
+// Returns a copy of the elements, a row at a time.
+pub fn Matrix.elements(self) -> List<Number> { @rows.flat_map(row => row) }
+
+// Returns the element of a 1x1 matrix, and none for any other shape.
+pub fn Matrix.to_number(self) -> Number? {
+  if @rows.size == 1 and @width == 1 { @rows[0][0] } else { none }
+}
+
+pub fn Matrix.transposed(self) -> Matrix {
+  claim result.rows.size == @width and result.width == @rows.size
+  claim every row in 0..@rows.size {
+    every column in 0..@width { result.rows[column][row] == @rows[row][column] }
+  }
+
+  Matrix {
+    rows: List.filled_by(@width, column => @rows.map(row => row[column])),
+    width: @rows.size,
+  }
+}
+
+// Where a block goes, in relation to the one before it.
+pub type Direction = beside | below
+
+// Returns the shape of two blocks once they're joined, or none if they don't fit.
+pub fn joined_shape(first: Shape, second: Shape, direction: Direction) -> Shape? {
+  if is_nothing(first) { return second }
+  if is_nothing(second) { return first }
+
+  match direction {
+    :beside if first.rows == second.rows => Shape {
+      ..first,
+      columns: first.columns + second.columns,
+    }
+    :below if first.columns == second.columns => Shape { ..first, rows: first.rows + second.rows }
+    else => none
+  }
+}
+
+// A 0x0 block fits anywhere. Other empty blocks have a height or a width, which has to agree.
+pub fn is_nothing(shape: Shape) -> Bool { shape.rows == 0 and shape.columns == 0 }
+
+pub spec fn fits(first: Shape, second: Shape, direction: Direction) -> Bool {
+  first.rows + first.columns == 0
+    or second.rows + second.columns == 0
+    or if direction is :beside {
+      first.rows == second.rows
+    } else {
+      first.columns == second.columns
+    }
+}
+
+// Adds `block` to `whole`, in time that depends only on the size of `block`.
+pub fn join(edit whole: Matrix, take block: Matrix, direction: Direction) {
+  proved require fits(whole.shape(), block.shape(), direction)
+
+  spec first = old whole
+  spec second = old block
+
+  claim some(whole.shape()) == joined_shape(first.shape(), second.shape(), direction)
+
+  // The result has the blocks' own elements in their order, and no others.
+  claim if direction is :below or first.rows.is_empty() or second.rows.is_empty() {
+    whole.rows == first.rows + second.rows
+  } else {
+    whole.rows.size == first.rows.size == second.rows.size
+      and every index, row in whole.rows { row == first.rows[index] + second.rows[index] }
+  }
+
+  if is_nothing(block.shape()) { return }
+  if is_nothing(whole.shape()) {
+    whole = block
+    return
+  }
+
+  match direction {
+    :below => whole.rows.append(take block.rows)
+    :beside => {
+      whole.width += block.width
+      for index, row in take block.rows { whole.rows[index].append(row) }
+    }
+  }
+}
