@@ -47,7 +47,7 @@ pub fn Number.fraction(numerator: Integer, denominator: Integer) -> Number? {
   lowest_terms(numerator, denominator)
 }
 
-fn lowest_terms(take numerator: Integer, take denominator: Integer) -> Number {
+pub fn lowest_terms(take numerator: Integer, take denominator: Integer) -> Number {
   proved require denominator.value() > 0
   claim result.is_ratio((old numerator).value(), (old denominator).value())
 
