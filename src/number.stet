@@ -76,6 +76,11 @@ pub fn Number.to_int(self) -> Int? {
 // Returns the nearest float, or none if that would be infinite.
 pub fn Number.to_float(self) -> F64? { @numerator.divide_to_float(@denominator) }
 
+// Returns the bits in the longer of the numerator and the denominator.
+pub fn Number.bit_length(self) -> Int {
+  max(@numerator.magnitude.bit_length(), @denominator.magnitude.bit_length())
+}
+
 pub fn Number.neg(self) -> Number {
   claim result.is_ratio(-@top(), @bottom())
 
