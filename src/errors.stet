@@ -1,5 +1,7 @@
 // Why a literal was refused, and where.
 
+import ./matrix { Direction, Shape }
+
 // A part of the text. `start` and `end` are byte offsets, and `end` is just past the last byte.
 // `line` and `column` say where it starts, counted from 1.
 pub data Span { start: Size, end: Size, line: Int, column: Int }
@@ -8,17 +10,33 @@ pub Span is Shown {
   fn text(self) -> LogLine { "line {@line}, column {@column}" }
 }
 
+// A part of the text, and the shape of its value.
+pub data Block { span: Span, shape: Shape }
+
+pub Block is Shown {
+  fn text(self) -> LogLine { "the {@shape} block at {@span}" }
+}
+
+// Where two blocks disagree, `span` is that of the second.
 pub data ParseError { problem: Problem, span: Span }
 
 pub ParseError is Shown {
   fn text(self) -> LogLine { "{@span}: {@problem}" }
 }
 
-pub type Problem = unexpected_character | text_after_continuation
+pub type Problem =
+  // Two neighbors differ in height if they're side by side, or in width if they're stacked.
+  | blocks_disagree(Direction, Block, Block)
+  | unexpected_character
+  | text_after_continuation
 
 pub Problem is Shown {
   fn text(self) -> LogLine {
     match self {
+      :blocks_disagree(:beside, first, second) =>
+        "this {second.shape} block can't go beside {first}: their heights differ"
+      :blocks_disagree(:below, first, second) =>
+        "this {second.shape} block can't go below {first}: their widths differ"
       :unexpected_character => "this character isn't part of the notation"
       :text_after_continuation => "nothing may follow ... on its line"
     }

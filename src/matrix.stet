@@ -81,23 +81,16 @@ pub fn Matrix.transposed(self) -> Matrix {
 // Where a block goes, in relation to the one before it.
 pub type Direction = beside | below
 
-// Returns the shape of two blocks once they're joined, or none if they don't fit.
-pub fn joined_shape(first: Shape, second: Shape, direction: Direction) -> Shape? {
-  if is_nothing(first) { return second }
-  if is_nothing(second) { return first }
-
-  match direction {
-    :beside if first.rows == second.rows => Shape {
-      ..first,
-      columns: first.columns + second.columns,
-    }
-    :below if first.columns == second.columns => Shape { ..first, rows: first.rows + second.rows }
-    else => none
-  }
-}
-
 // A 0x0 block fits anywhere. Other empty blocks have a height or a width, which has to agree.
 pub fn is_nothing(shape: Shape) -> Bool { shape.rows == 0 and shape.columns == 0 }
+
+// Returns the length of the edge along which a block is joined, which its neighbors must share.
+pub fn edge(shape: Shape, direction: Direction) -> Size {
+  match direction {
+    :beside => shape.rows
+    :below => shape.columns
+  }
+}
 
 pub spec fn fits(first: Shape, second: Shape, direction: Direction) -> Bool {
   first.rows + first.columns == 0
@@ -116,7 +109,10 @@ pub fn join(edit whole: Matrix, take block: Matrix, direction: Direction) {
   spec first = old whole
   spec second = old block
 
-  claim some(whole.shape()) == joined_shape(first.shape(), second.shape(), direction)
+  claim whole.width == match direction {
+    :beside => first.width + second.width
+    :below => max(first.width, second.width)
+  }
 
   // The result has the blocks' own elements in their order, and no others.
   claim if direction is :below or first.rows.is_empty() or second.rows.is_empty() {

@@ -21,10 +21,3 @@ test "blocks are joined side by side and stacked" {
   join(edit whole, matrix_of([[7, 8, 9]]), :below)
   expect whole == matrix_of([[1, 2, 3], [4, 5, 6], [7, 8, 9]])
 }
-
-test "a row with no columns fits only where its size agrees" {
-  empty_row = Shape { rows: 1, columns: 0 }
-  pair = Shape { rows: 1, columns: 2 }
-  expect joined_shape(empty_row, pair, :beside) == pair
-  expect joined_shape(empty_row, pair, :below) is none
-}

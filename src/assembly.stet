@@ -1,0 +1,75 @@
+// Joins a run of blocks into one rectangle, or finds the two that disagree.
+
+import ./errors { Block, ParseError, Span, refusal }
+import ./matrix { Direction, Matrix, edge, fits, is_nothing, join }
+import ./number { Number }
+
+// A part of the text, and what it comes to.
+pub data Value { span: Span, matrix: Matrix }
+
+pub fn Value.block(self) -> Block { Block { span: @span, shape: @matrix.shape() } }
+
+pub fn assemble(take values: List<Value>, direction: Direction) -> Matrix fails ParseError {
+  spec given = old values
+
+  claim succeeds == all_fit(given, direction)
+
+  // A refusal points to two of the blocks, which really don't fit.
+  claim if fails ParseError { problem, .. } {
+    problem is :blocks_disagree(way, first, second)
+      and way == direction
+      and not fits(first.shape, second.shape, direction)
+      and (any value in given { value.block() == first })
+      and (any value in given { value.block() == second })
+  }
+
+  // Nothing is padded, dropped or reordered.
+  claim if succeeds { is_joined(result, given, direction) }
+
+  var whole = Matrix.empty(), previous: Block? = none
+  for index, value in take values {
+    invariant all_fit(given[..index], direction)
+    invariant is_joined(whole, given[..index], direction)
+    invariant if previous is some(neighbor) {
+      (any done in given[..index] { done.block() == neighbor })
+        and not is_nothing(neighbor.shape)
+        and not is_nothing(whole.shape())
+        and edge(whole.shape(), direction) == edge(neighbor.shape, direction)
+    } else {
+      is_nothing(whole.shape()) and every done in given[..index] { is_nothing(done.matrix.shape()) }
+    }
+
+    block = value.block()
+    if is_nothing(block.shape) { continue }
+    if previous is some(neighbor)
+        and edge(neighbor.shape, direction) != edge(block.shape, direction) {
+      fail refusal(block.span, :blocks_disagree(direction, neighbor, block))
+    }
+
+    join(edit whole, take value.matrix, direction)
+    previous = block
+  }
+
+  whole
+}
+
+spec fn all_fit(values: [Value], direction: Direction) -> Bool {
+  every first in values {
+    every second in values { fits(first.matrix.shape(), second.matrix.shape(), direction) }
+  }
+}
+
+spec fn is_joined(whole: Matrix, values: [Value], direction: Direction) -> Bool {
+  match direction {
+    :below => whole.rows == values.flat_map(value => value.matrix.rows)
+    :beside => (every value in values { value.matrix.rows.size <= whole.rows.size })
+      and every index, row in whole.rows {
+        row == values.flat_map(value => row_of(value.matrix, index))
+      }
+  }
+}
+
+// A 0x0 block has no rows, and adds nothing to those of its neighbors.
+spec fn row_of(matrix: Matrix, index: Int) -> [Number] {
+  if 0 <= index < matrix.rows.size { matrix.rows[index] } else { [] }
+}
