@@ -2,10 +2,27 @@
 
 pub module
 
+import ./src/budget { Budget }
+import ./src/errors
+import ./src/evaluator { Evaluator }
 import ./src/matrix
 import ./src/number
+import ./src/parser { parse_tree }
 
 pub type Number = number.Number
 pub type Matrix = matrix.Matrix
 pub type Shape = matrix.Shape
+pub type Direction = matrix.Direction
 pub type RaggedRow = matrix.RaggedRow
+pub type Limits = budget.Limits
+pub type ParseError = errors.ParseError
+pub type Problem = errors.Problem
+pub type Expected = errors.Expected
+pub type Block = errors.Block
+pub type Span = errors.Span
+
+// Returns the matrix that `text` stands for.
+pub fn parse(text: Str, limits: Limits = Limits {}) -> Matrix fails ParseError {
+  var evaluator = Evaluator { budget: Budget { limits } }
+  evaluator.evaluate(parse_tree(text))
+}

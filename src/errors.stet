@@ -24,11 +24,19 @@ pub ParseError is Shown {
   fn text(self) -> LogLine { "{@span}: {@problem}" }
 }
 
+pub type Expected = value | separator | closing_parenthesis | end
+
 pub type Problem =
   // Two neighbors differ in height if they're side by side, or in width if they're stacked.
   | blocks_disagree(Direction, Block, Block)
   | unexpected_character
   | text_after_continuation
+  | expected(Expected)
+  | unclosed
+  // Each of these ends with the limit that was passed.
+  | nested_too_deeply(Size)
+  | too_many_elements(Shape, Size)
+  | number_too_long(Size)
 
 pub Problem is Shown {
   fn text(self) -> LogLine {
@@ -39,6 +47,15 @@ pub Problem is Shown {
         "this {second.shape} block can't go below {first}: their widths differ"
       :unexpected_character => "this character isn't part of the notation"
       :text_after_continuation => "nothing may follow ... on its line"
+      :expected(:value) => "expected a number, a name, [ or ("
+      :expected(:separator) => "expected an operator, a space, a comma, a semicolon or ]"
+      :expected(:closing_parenthesis) => "expected an operator or )"
+      :expected(:end) => "expected an operator or the end of the text"
+      :unclosed => "this is never closed"
+      :nested_too_deeply(limit) => "brackets and parentheses can't nest more than {limit} deep"
+      :too_many_elements(shape, limit) => "a {shape} matrix is too large (max_elements is {limit})"
+      :number_too_long(limit) =>
+        "a number here is too long to keep exact (max_number_bits is {limit})"
     }
   }
 }

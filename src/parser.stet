@@ -1,0 +1,105 @@
+// Turns text into a tree, by recursive descent.
+
+import ./errors { ParseError, Span, refusal }
+import ./lexer { Kind, Token, tokenize }
+import ./matrix { Direction }
+import ./spacing { resolve_spacing }
+
+// How deep brackets and parentheses may nest. Each level takes room on the stack.
+pub const max_nesting = 64
+
+pub data Expression { span: Span, form: Form }
+
+pub type Form =
+  | number(Text)
+  | negated(Expression)
+  // Brackets hold rows that are joined `:below`, and a row holds blocks that are joined `:beside`.
+  | joined(Direction, List<Expression>)
+
+// `at` never moves past the last token, which is `:end`.
+type Parser { text: Str, tokens: List<Token>, at: Size = 0 }
+
+pub fn parse_tree(text: Str) -> Expression fails ParseError {
+  var parser = Parser { text, tokens: resolve_spacing(tokenize(text)) }
+  tree = parser.expression() catch TooDeep(_) {
+    fail refusal(parser.tokens[parser.at - 1].span, :nested_too_deeply(max_nesting))
+  }
+
+  if parser.next().kind is not :end { fail refusal(parser.next().span, :expected(:end)) }
+  tree
+}
+
+fn Parser.expression(edit self) -> Expression {
+  max_depth max_nesting + 1
+
+  @signed()
+}
+
+fn Parser.signed(edit self) -> Expression {
+  start = @next().span
+  is_negative = @signs()
+  operand = @primary()
+  @finish(start, if is_negative { :negated(operand) } else { take operand.form })
+}
+
+// Reads any number of signs, and returns whether they come to a minus.
+fn Parser.signs(edit self) -> Bool {
+  var is_negative = false
+  loop {
+    if @eat(:minus) { is_negative = not is_negative } else if not @eat(:plus) { return is_negative }
+  }
+}
+
+fn Parser.primary(edit self) -> Expression {
+  start = @next().span
+  if @eat(:number) {
+    return @finish(start, :number(@text[start.start..start.end]))
+  }
+
+  if @eat(:open_bracket) { return @brackets(start) }
+  if not @eat(:open_parenthesis) { fail refusal(start, :expected(:value)) }
+
+  inner = @expression()
+  if @next().kind is :end { fail refusal(start, :unclosed) }
+  if not @eat(:close_parenthesis) { fail refusal(@next().span, :expected(:closing_parenthesis)) }
+  @finish(start, take inner.form)
+}
+
+// Reads what follows the opening bracket at `start`.
+fn Parser.brackets(edit self, start: Span) -> Expression {
+  var rows = List<Expression>()
+  while not @eat(:close_bracket) {
+    if @next().kind is :end { fail refusal(start, :unclosed) }
+    if @eat(:semicolon) or @eat(:line_break) { continue }
+    rows.push(@row())
+  }
+
+  @finish(start, :joined(:below, rows))
+}
+
+fn Parser.row(edit self) -> Expression {
+  start = @next().span
+  var blocks = List<Expression>()
+  loop {
+    blocks.push(@expression())
+    has_separator = @eat(:comma)
+    if @next().kind is :semicolon | :line_break | :close_bracket | :end {
+      return @finish(start, :joined(:beside, blocks))
+    }
+
+    if not has_separator { fail refusal(@next().span, :expected(:separator)) }
+  }
+}
+
+fn Parser.next(self) -> Token { @tokens[@at] }
+
+fn Parser.eat(edit self, kind: Kind) -> Bool {
+  if @next().kind != kind { return false }
+  @at += 1
+  true
+}
+
+// Returns an expression that runs from `start` to the last token that was read.
+fn Parser.finish(self, start: Span, take form: Form) -> Expression {
+  Expression { span: Span { ..start, end: @tokens[@at - 1].span.end }, form }
+}
