@@ -24,5 +24,5 @@ pub type Span = errors.Span
 // Returns the matrix that `text` stands for.
 pub fn parse(text: Str, limits: Limits = Limits {}) -> Matrix fails ParseError {
   var evaluator = Evaluator { budget: Budget { limits } }
-  evaluator.evaluate(parse_tree(text))
+  evaluator.evaluate(parse_tree(text)).matrix
 }

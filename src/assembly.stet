@@ -1,6 +1,6 @@
 // Joins a run of blocks into one rectangle, or finds the two that disagree.
 
-import ./errors { Block, ParseError, Span, refusal }
+import ./errors { Block, ParseError, Problem, Span, refusal }
 import ./matrix { Direction, Matrix, edge, fits, is_nothing, join }
 import ./number { Number }
 
@@ -8,6 +8,10 @@ import ./number { Number }
 pub data Value { span: Span, matrix: Matrix }
 
 pub fn Value.block(self) -> Block { Block { span: @span, shape: @matrix.shape() } }
+
+pub fn Value.check_scalar(self) fails Problem {
+  if not @matrix.is_scalar() { fail :not_a_scalar(@block()) }
+}
 
 pub fn assemble(take values: List<Value>, direction: Direction) -> Matrix fails ParseError {
   spec given = old values

@@ -2,6 +2,7 @@
 
 import ./errors { Problem }
 import ./matrix { Shape }
+import ./number { Number }
 
 pub data Limits {
   // The most elements, rows or columns in the result, or in any range or block on the way to it.
@@ -18,6 +19,12 @@ pub fn Budget.check_shape(self, shape: Shape) fails Problem {
   limit = @limits.max_elements
   if max(shape.rows, shape.columns) > limit or i128(shape.rows) * shape.columns > limit {
     fail :too_many_elements(shape, limit)
+  }
+}
+
+pub fn Budget.check_number(self, number: Number) fails Problem {
+  if number.bit_length() > @limits.max_number_bits {
+    fail :number_too_long(@limits.max_number_bits)
   }
 }
 

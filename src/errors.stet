@@ -17,7 +17,7 @@ pub Block is Shown {
   fn text(self) -> LogLine { "the {@shape} block at {@span}" }
 }
 
-// Where two blocks disagree, `span` is that of the second.
+// For `:blocks_disagree`, `span` is that of the second block.
 pub data ParseError { problem: Problem, span: Span }
 
 pub ParseError is Shown {
@@ -29,6 +29,9 @@ pub type Expected = value | separator | closing_parenthesis | end
 pub type Problem =
   // Two neighbors differ in height if they're side by side, or in width if they're stacked.
   | blocks_disagree(Direction, Block, Block)
+  | operands_disagree(Block, Block)
+  | not_a_scalar(Block)
+  | division_by_zero
   | unexpected_character
   | text_after_continuation
   | expected(Expected)
@@ -45,6 +48,9 @@ pub Problem is Shown {
         "this {second.shape} block can't go beside {first}: their heights differ"
       :blocks_disagree(:below, first, second) =>
         "this {second.shape} block can't go below {first}: their widths differ"
+      :operands_disagree(left, right) => "this operator can't combine {left} with {right}"
+      :not_a_scalar(block) => "{block} has to be a single number"
+      :division_by_zero => "this divides by zero"
       :unexpected_character => "this character isn't part of the notation"
       :text_after_continuation => "nothing may follow ... on its line"
       :expected(:value) => "expected a number, a name, [ or ("

@@ -61,9 +61,11 @@ pub fn Matrix.shape(self) -> Shape { Shape { rows: @rows.size, columns: @width }
 // Returns a copy of the elements, a row at a time.
 pub fn Matrix.elements(self) -> List<Number> { @rows.flat_map(row => row) }
 
+pub fn Matrix.is_scalar(self) -> Bool { @rows.size == 1 and @width == 1 }
+
 // Returns the element of a 1x1 matrix, and none for any other shape.
 pub fn Matrix.to_number(self) -> Number? {
-  if @rows.size == 1 and @width == 1 { @rows[0][0] } else { none }
+  if @is_scalar() { @rows[0][0] } else { none }
 }
 
 pub fn Matrix.transposed(self) -> Matrix {

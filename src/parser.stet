@@ -1,5 +1,6 @@
 // Turns text into a tree, by recursive descent.
 
+import ./arithmetic { Operator }
 import ./errors { ParseError, Span, refusal }
 import ./lexer { Kind, Token, tokenize }
 import ./matrix { Direction }
@@ -15,6 +16,27 @@ pub type Form =
   | negated(Expression)
   // Brackets hold rows that are joined `:below`, and a row holds blocks that are joined `:beside`.
   | joined(Direction, List<Expression>)
+  // Operators of one precedence, from left to right. They're a list so that the tree stays shallow.
+  | chain(Expression, List<Link>)
+
+// `span` runs from the start of the chain to the end of this link.
+pub data Link { span: Span, action: Action }
+
+pub type Action = apply(Operator, Expression)
+
+table sum_operator(kind: Kind) -> Operator? {
+  :plus  => :elementwise(:add)
+  :minus => :elementwise(:subtract)
+  else   => none
+}
+
+table product_operator(kind: Kind) -> Operator? {
+  :star      => :product
+  :slash     => :quotient
+  :dot_star  => :elementwise(:multiply)
+  :dot_slash => :elementwise(:divide)
+  else       => none
+}
 
 // `at` never moves past the last token, which is `:end`.
 type Parser { text: Str, tokens: List<Token>, at: Size = 0 }
@@ -32,7 +54,31 @@ pub fn parse_tree(text: Str) -> Expression fails ParseError {
 fn Parser.expression(edit self) -> Expression {
   max_depth max_nesting + 1
 
-  @signed()
+  @sum()
+}
+
+fn Parser.sum(edit self) -> Expression {
+  first = @product()
+  var links = List<Link>()
+  while sum_operator(@next().kind) is some(operator) {
+    @at += 1
+    operand = @product()
+    links.push(Link { span: @span_from(first.span), action: :apply(operator, operand) })
+  }
+
+  chain(first, links)
+}
+
+fn Parser.product(edit self) -> Expression {
+  first = @signed()
+  var links = List<Link>()
+  while product_operator(@next().kind) is some(operator) {
+    @at += 1
+    operand = @signed()
+    links.push(Link { span: @span_from(first.span), action: :apply(operator, operand) })
+  }
+
+  chain(first, links)
 }
 
 fn Parser.signed(edit self) -> Expression {
@@ -99,7 +145,14 @@ fn Parser.eat(edit self, kind: Kind) -> Bool {
   true
 }
 
-// Returns an expression that runs from `start` to the last token that was read.
+// Returns the span from `start` to the last token that was read.
+fn Parser.span_from(self, start: Span) -> Span { Span { ..start, end: @tokens[@at - 1].span.end } }
+
 fn Parser.finish(self, start: Span, take form: Form) -> Expression {
-  Expression { span: Span { ..start, end: @tokens[@at - 1].span.end }, form }
+  Expression { span: @span_from(start), form }
+}
+
+fn chain(take first: Expression, take links: List<Link>) -> Expression {
+  span = links.last()?.span else return first
+  Expression { span, form: :chain(first, links) }
 }

@@ -1,0 +1,83 @@
+// What the operators do to matrices.
+
+import ./assembly { Value }
+import ./budget { Budget }
+import ./errors { Problem }
+import ./matrix { Matrix, Shape }
+import ./number { Number }
+
+pub type Operation = add | subtract | multiply | divide
+
+pub type Operator =
+  // + - .* ./
+  | elementwise(Operation)
+  // *
+  | product
+  // /
+  | quotient
+
+pub fn apply(operator: Operator, left: Value, right: Value, edit budget: Budget) -> Matrix
+    fails Problem {
+  operation = match operator {
+    :elementwise(each_pair) => each_pair
+    :product if left.matrix.is_scalar() or right.matrix.is_scalar() => :multiply
+    :product => return matrix_product(left, right, edit budget)
+    // Elsewhere, dividing by a matrix solves equations, so doing it elementwise would mislead.
+    :quotient => {
+      right.check_scalar()
+      :divide
+    }
+  }
+
+  elementwise(operation, left, right, edit budget)
+}
+
+fn elementwise(operation: Operation, left: Value, right: Value, edit budget: Budget) -> Matrix {
+  shape = if left.matrix.is_scalar() { right.matrix.shape() } else { left.matrix.shape() }
+  if not right.matrix.is_scalar() and right.matrix.shape() != shape {
+    fail Problem.operands_disagree(left.block(), right.block())
+  }
+
+  Matrix.filled_by(shape, (row, column) => {
+    first = operand_at(left.matrix, row, column)
+    second = operand_at(right.matrix, row, column)
+    calculate(operation, first, second, edit budget)
+  })
+}
+
+// A 1x1 operand goes with every element of the other.
+fn operand_at(matrix: Matrix, row: Size, column: Size) -> read Number {
+  if matrix.is_scalar() { matrix.rows[0][0] } else { matrix.rows[row][column] }
+}
+
+fn matrix_product(left: Value, right: Value, edit budget: Budget) -> Matrix {
+  if left.matrix.width != right.matrix.rows.size {
+    fail Problem.operands_disagree(left.block(), right.block())
+  }
+
+  // A column times a row is far larger than either.
+  shape = Shape { rows: left.matrix.rows.size, columns: right.matrix.width }
+  budget.check_shape(shape)
+
+  Matrix.filled_by(shape, (row, column) => {
+    var total = Number.from_int(0)
+    for index, factor in left.matrix.rows[row] {
+      term = calculate(:multiply, factor, right.matrix.rows[index][column], edit budget)
+      total = calculate(:add, total, term, edit budget)
+    }
+
+    total
+  })
+}
+
+fn calculate(operation: Operation, left: Number, right: Number, edit budget: Budget) -> Number {
+  answer = match operation {
+    :add => left.add(right)
+    :subtract => left.sub(right)
+    :multiply => left.mul(right)
+    :divide => left.div(right) else fail Problem.division_by_zero
+  }
+
+  budget.check_number(answer)
+  answer
+}
