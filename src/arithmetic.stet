@@ -23,10 +23,8 @@ pub fn apply(operator: Operator, left: Value, right: Value, edit budget: Budget)
     :product if left.matrix.is_scalar() or right.matrix.is_scalar() => :multiply
     :product => return matrix_product(left, right, edit budget)
     // Elsewhere, dividing by a matrix solves equations, so doing it elementwise would mislead.
-    :quotient => {
-      right.check_scalar()
-      :divide
-    }
+    :quotient if not right.matrix.is_scalar() => fail :not_a_scalar(right.block())
+    :quotient => :divide
   }
 
   elementwise(operation, left, right, edit budget)

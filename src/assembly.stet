@@ -9,8 +9,8 @@ pub data Value { span: Span, matrix: Matrix }
 
 pub fn Value.block(self) -> Block { Block { span: @span, shape: @matrix.shape() } }
 
-pub fn Value.check_scalar(self) fails Problem {
-  if not @matrix.is_scalar() { fail :not_a_scalar(@block()) }
+pub fn Value.scalar(self) -> Number fails Problem {
+  @matrix.to_number() else fail :not_a_scalar(@block())
 }
 
 pub fn assemble(take values: List<Value>, direction: Direction) -> Matrix fails ParseError {

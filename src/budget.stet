@@ -3,6 +3,7 @@
 import ./errors { Problem }
 import ./matrix { Shape }
 import ./number { Number }
+import ./range { Range }
 
 pub data Limits {
   // The most elements, rows or columns in the result, or in any range or block on the way to it.
@@ -20,6 +21,13 @@ pub fn Budget.check_shape(self, shape: Shape) fails Problem {
   if max(shape.rows, shape.columns) > limit or i128(shape.rows) * shape.columns > limit {
     fail :too_many_elements(shape, limit)
   }
+}
+
+pub fn Budget.check_range(self, range: Range) fails Problem {
+  claim succeeds == (range.count.value() <= @limits.max_elements)
+
+  if range.count.to_int() is some(count) and count <= @limits.max_elements { return }
+  fail :range_too_long(range.count, @limits.max_elements)
 }
 
 pub fn Budget.check_number(self, number: Number) fails Problem {

@@ -1,5 +1,6 @@
 // Why a literal was refused, and where.
 
+import big { Integer }
 import ./matrix { Direction, Shape }
 
 // A part of the text. `start` and `end` are byte offsets, and `end` is just past the last byte.
@@ -32,12 +33,15 @@ pub type Problem =
   | operands_disagree(Block, Block)
   | not_a_scalar(Block)
   | division_by_zero
+  | zero_step
+  | too_many_colons
   | unexpected_character
   | text_after_continuation
   | expected(Expected)
   | unclosed
   // Each of these ends with the limit that was passed.
   | nested_too_deeply(Size)
+  | range_too_long(Integer, Size)
   | too_many_elements(Shape, Size)
   | number_too_long(Size)
 
@@ -51,6 +55,8 @@ pub Problem is Shown {
       :operands_disagree(left, right) => "this operator can't combine {left} with {right}"
       :not_a_scalar(block) => "{block} has to be a single number"
       :division_by_zero => "this divides by zero"
+      :zero_step => "a range's step can't be 0"
+      :too_many_colons => "a range is start:stop or start:step:stop"
       :unexpected_character => "this character isn't part of the notation"
       :text_after_continuation => "nothing may follow ... on its line"
       :expected(:value) => "expected a number, a name, [ or ("
@@ -59,6 +65,7 @@ pub Problem is Shown {
       :expected(:end) => "expected an operator or the end of the text"
       :unclosed => "this is never closed"
       :nested_too_deeply(limit) => "brackets and parentheses can't nest more than {limit} deep"
+      :range_too_long(count, limit) => "this range has {count} elements (max_elements is {limit})"
       :too_many_elements(shape, limit) => "a {shape} matrix is too large (max_elements is {limit})"
       :number_too_long(limit) =>
         "a number here is too long to keep exact (max_number_bits is {limit})"

@@ -8,7 +8,9 @@ import ./budget { Budget }
 import ./decimals { read_decimal }
 import ./errors { ParseError, Problem, refusal }
 import ./matrix { Matrix }
+import ./number { Number }
 import ./parser { Action, Expression, Form }
+import ./range { Range }
 
 pub data Evaluator { budget: Budget }
 
@@ -33,6 +35,12 @@ fn Evaluator.evaluate_form(edit self, form: Form) -> Matrix fails ParseError | P
       value = @evaluate(operand)
       Matrix.filled_by(value.matrix.shape(), (row, column) => value.matrix.rows[row][column].neg())
     }
+    :range(start, step, stop) => {
+      first = @evaluate(start).scalar()
+      stride = if step is some(written) { @evaluate(written).scalar() } else { Number.from_int(1) }
+      last = @evaluate(stop).scalar()
+      @expand(Range.new(first, stride, last) else fail Problem.zero_step)
+    }
     :joined(direction, blocks) => assemble(blocks.map(block => @evaluate(block)), direction)
     :chain(first, links) => {
       var value = @evaluate(first)
@@ -56,4 +64,11 @@ fn Evaluator.act_on(edit self, value: Value, action: Action) -> Matrix fails Par
       apply(operator, value, right, edit @budget)
     }
   }
+}
+
+fn Evaluator.expand(edit self, range: Range) -> Matrix fails Problem {
+  @budget.check_range(range)
+  numbers = range.expand()
+  for number in numbers { @budget.check_number(number) }
+  Matrix.from_row(numbers)
 }

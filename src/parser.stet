@@ -14,6 +14,8 @@ pub data Expression { span: Span, form: Form }
 pub type Form =
   | number(Text)
   | negated(Expression)
+  // The start, the step if one was written, and the stop.
+  | range(Expression, Expression?, Expression)
   // Brackets hold rows that are joined `:below`, and a row holds blocks that are joined `:beside`.
   | joined(Direction, List<Expression>)
   // Operators of one precedence, from left to right. They're a list so that the tree stays shallow.
@@ -54,7 +56,16 @@ pub fn parse_tree(text: Str) -> Expression fails ParseError {
 fn Parser.expression(edit self) -> Expression {
   max_depth max_nesting + 1
 
-  @sum()
+  first = @sum()
+  if not @eat(:colon) { return first }
+
+  start = first.span
+  second = @sum()
+  if not @eat(:colon) { return @finish(start, :range(first, none, second)) }
+
+  third = @sum()
+  if @next().kind is :colon { fail refusal(@next().span, :too_many_colons) }
+  @finish(start, :range(first, second, third))
 }
 
 fn Parser.sum(edit self) -> Expression {
