@@ -21,8 +21,9 @@ pub type Expected = errors.Expected
 pub type Block = errors.Block
 pub type Span = errors.Span
 
-// Returns the matrix that `text` stands for.
-pub fn parse(text: Str, limits: Limits = Limits {}) -> Matrix fails ParseError {
-  var evaluator = Evaluator { budget: Budget { limits } }
+// Returns the matrix that `text` stands for. The text can refer to the matrices in `names`.
+pub fn parse(text: Str, names: Map<Text, Matrix> = Map(), limits: Limits = Limits {}) -> Matrix
+    fails ParseError {
+  var evaluator = Evaluator { names, budget: Budget { limits } }
   evaluator.evaluate(parse_tree(text)).matrix
 }

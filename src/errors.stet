@@ -32,6 +32,7 @@ pub type Problem =
   | blocks_disagree(Direction, Block, Block)
   | operands_disagree(Block, Block)
   | not_a_scalar(Block)
+  | unknown_name(Text)
   | division_by_zero
   | zero_step
   | too_many_colons
@@ -54,6 +55,7 @@ pub Problem is Shown {
         "this {second.shape} block can't go below {first}: their widths differ"
       :operands_disagree(left, right) => "this operator can't combine {left} with {right}"
       :not_a_scalar(block) => "{block} has to be a single number"
+      :unknown_name(name) => "there's no matrix named {name}"
       :division_by_zero => "this divides by zero"
       :zero_step => "a range's step can't be 0"
       :too_many_colons => "a range is start:stop or start:step:stop"

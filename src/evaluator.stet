@@ -12,7 +12,7 @@ import ./number { Number }
 import ./parser { Action, Expression, Form }
 import ./range { Range }
 
-pub data Evaluator { budget: Budget }
+pub data Evaluator { names: read Map<Text, Matrix>, budget: Budget }
 
 pub fn Evaluator.evaluate(edit self, expression: Expression) -> Value fails ParseError {
   {
@@ -31,6 +31,7 @@ fn Evaluator.evaluate_form(edit self, form: Form) -> Matrix fails ParseError | P
       number = read_decimal(spelling, max_bits) else fail Problem.number_too_long(max_bits)
       Matrix.from_number(number)
     }
+    :name(name) => @names.get(name) else fail Problem.unknown_name(name)
     :negated(operand) => {
       value = @evaluate(operand)
       Matrix.filled_by(value.matrix.shape(), (row, column) => value.matrix.rows[row][column].neg())
@@ -59,6 +60,7 @@ fn Evaluator.evaluate_form(edit self, form: Form) -> Matrix fails ParseError | P
 
 fn Evaluator.act_on(edit self, value: Value, action: Action) -> Matrix fails ParseError | Problem {
   match action {
+    :transpose => value.matrix.transposed()
     :apply(operator, operand) => {
       right = @evaluate(operand)
       apply(operator, value, right, edit @budget)

@@ -13,6 +13,7 @@ pub data Expression { span: Span, form: Form }
 
 pub type Form =
   | number(Text)
+  | name(Text)
   | negated(Expression)
   // The start, the step if one was written, and the stop.
   | range(Expression, Expression?, Expression)
@@ -24,7 +25,7 @@ pub type Form =
 // `span` runs from the start of the chain to the end of this link.
 pub data Link { span: Span, action: Action }
 
-pub type Action = apply(Operator, Expression)
+pub type Action = apply(Operator, Expression) | transpose
 
 table sum_operator(kind: Kind) -> Operator? {
   :plus  => :elementwise(:add)
@@ -95,7 +96,7 @@ fn Parser.product(edit self) -> Expression {
 fn Parser.signed(edit self) -> Expression {
   start = @next().span
   is_negative = @signs()
-  operand = @primary()
+  operand = @postfix()
   @finish(start, if is_negative { :negated(operand) } else { take operand.form })
 }
 
@@ -107,12 +108,23 @@ fn Parser.signs(edit self) -> Bool {
   }
 }
 
+fn Parser.postfix(edit self) -> Expression {
+  first = @primary()
+  var links = List<Link>()
+  while @eat(:quote) {
+    links.push(Link { span: @span_from(first.span), action: :transpose })
+  }
+
+  chain(first, links)
+}
+
 fn Parser.primary(edit self) -> Expression {
   start = @next().span
   if @eat(:number) {
     return @finish(start, :number(@text[start.start..start.end]))
   }
 
+  if @eat(:name) { return @finish(start, :name(@text[start.start..start.end])) }
   if @eat(:open_bracket) { return @brackets(start) }
   if not @eat(:open_parenthesis) { fail refusal(start, :expected(:value)) }
 

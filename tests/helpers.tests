@@ -2,7 +2,7 @@ import matrixlit { Limits, Matrix, Span, parse }
 
 // Returns a literal's shape and rows, as in "1x2 [[1, -2]]".
 pub fn value_of(text: Str, limits: Limits = Limits {}) -> Text {
-  matrix = parse(text, limits)
+  matrix = parse(text, limits: limits)
   "{matrix.shape()} {matrix.rows}"
 }
 

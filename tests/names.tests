@@ -1,0 +1,48 @@
+import matrixlit { Block, Limits, Matrix, Number, ParseError, Shape, Span, parse }
+import ./helpers { refusal_of, value_of }
+
+fn names() -> Map<Text, Matrix> {
+  Map.of_pairs([
+    ("A", parse("[1 2; 3 4]")),
+    ("v", parse("[5 6]")),
+    ("n_1", Matrix.from_number(Number.from_int(3))),
+  ])
+}
+
+expect parse("[A v'; 1:n_1]", names()) == parse("[1 2 5; 3 4 6; 1 2 3]")
+expect parse("[A' -A']", names()) == parse("[1 3 -1 -3; 2 4 -2 -4]")
+expect parse("[A' - A]", names()) == parse("[0 1; -1 0]")
+expect parse("[v*v' v (1)]", names()) == parse("[61 5 6 1]")
+
+expect refusal_of("[1 width]") == "<width> there's no matrix named width"
+expect parse("a", names()) fails ParseError { problem: :unknown_name("a"), .. }
+
+test "what looks like an index or an implied product isn't taken for two elements" {
+  expect parse(each("[v(1)]", "[2v]", "[v'v]"), names()) fails ParseError {
+    problem: :expected(:separator),
+    ..,
+  }
+}
+
+test "a named block that doesn't fit is pointed to" {
+  expect parse("[A v]", names()) fails ParseError {
+    problem: :blocks_disagree(
+      :beside,
+      Block { span: Span { start: 1, end: 2, .. }, shape: Shape { rows: 2, columns: 2 } },
+      Block { span: Span { start: 3, end: 4, .. }, shape: Shape { rows: 1, columns: 2 } },
+    ),
+    ..,
+  }
+}
+
+test "a named matrix has to be within the size limit" {
+  expect parse("A", names(), Limits { max_elements: 3 }) fails ParseError {
+    problem: :too_many_elements(_, 3),
+    ..,
+  }
+}
+
+expect value_of(each("[1 2]'", "[1 2].'", "[1 2] '", "(1:2)'", "[1 2]'''")) == "2x1 [[1], [2]]"
+expect value_of(each("1:2'", "[1' 2']", "[1 2]''")) == "1x2 [[1, 2]]"
+expect value_of("(1:0)'") == "0x1 []"
+expect value_of("(1:0) * (1:0)'") == "1x1 [[0]]"
