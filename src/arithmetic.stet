@@ -6,7 +6,7 @@ import ./errors { Problem }
 import ./matrix { Matrix, Shape }
 import ./number { Number }
 
-pub type Operation = add | subtract | multiply | divide
+pub type Operation = add | subtract | multiply | divide | raise
 
 pub type Operator =
   // + - .* ./
@@ -15,6 +15,8 @@ pub type Operator =
   | product
   // /
   | quotient
+  // ^
+  | power
 
 pub fn apply(operator: Operator, left: Value, right: Value, edit budget: Budget) -> Matrix
     fails Problem {
@@ -22,9 +24,12 @@ pub fn apply(operator: Operator, left: Value, right: Value, edit budget: Budget)
     :elementwise(each_pair) => each_pair
     :product if left.matrix.is_scalar() or right.matrix.is_scalar() => :multiply
     :product => return matrix_product(left, right, edit budget)
-    // Elsewhere, dividing by a matrix solves equations, so doing it elementwise would mislead.
+    // In linear algebra, a matrix's inverse and powers aren't elementwise, so these would mislead.
     :quotient if not right.matrix.is_scalar() => fail :not_a_scalar(right.block())
     :quotient => :divide
+    :power if not left.matrix.is_scalar() => fail :not_a_scalar(left.block())
+    :power if not right.matrix.is_scalar() => fail :not_a_scalar(right.block())
+    :power => :raise
   }
 
   elementwise(operation, left, right, edit budget)
@@ -74,8 +79,26 @@ fn calculate(operation: Operation, left: Number, right: Number, edit budget: Bud
     :subtract => left.sub(right)
     :multiply => left.mul(right)
     :divide => left.div(right) else fail Problem.division_by_zero
+    :raise => raise(left, right, edit budget)
   }
 
   budget.check_number(answer)
   answer
+}
+
+// Squares and multiplies, from the exponent's top bit down. No value on the way is longer than the
+// answer, so checking each one stops 9^1e99 early, and refuses nothing that would have fit.
+fn raise(base: Number, exponent: Number, edit budget: Budget) -> Number {
+  // Most roots have no exact value.
+  if not exponent.is_whole() { fail Problem.fractional_exponent }
+
+  var power = Number.from_int(1)
+  for bit in reverse 0..exponent.numerator.magnitude.bit_length() {
+    power = power.mul(power)
+    if exponent.numerator.magnitude.has_bit(bit) { power = power.mul(base) }
+    budget.check_number(power)
+  }
+
+  if not exponent.numerator.negative { return power }
+  Number.from_int(1).div(power) else fail Problem.division_by_zero
 }

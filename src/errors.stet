@@ -34,6 +34,7 @@ pub type Problem =
   | not_a_scalar(Block)
   | unknown_name(Text)
   | division_by_zero
+  | fractional_exponent
   | zero_step
   | too_many_colons
   | unexpected_character
@@ -57,6 +58,7 @@ pub Problem is Shown {
       :not_a_scalar(block) => "{block} has to be a single number"
       :unknown_name(name) => "there's no matrix named {name}"
       :division_by_zero => "this divides by zero"
+      :fractional_exponent => "an exponent has to be a whole number"
       :zero_step => "a range's step can't be 0"
       :too_many_colons => "a range is start:stop or start:step:stop"
       :unexpected_character => "this character isn't part of the notation"

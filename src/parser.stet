@@ -41,6 +41,12 @@ table product_operator(kind: Kind) -> Operator? {
   else       => none
 }
 
+table power_operator(kind: Kind) -> Operator? {
+  :caret     => :power
+  :dot_caret => :elementwise(:raise)
+  else       => none
+}
+
 // `at` never moves past the last token, which is `:end`.
 type Parser { text: Str, tokens: List<Token>, at: Size = 0 }
 
@@ -97,7 +103,7 @@ fn Parser.signed(edit self) -> Expression {
   start = @next().span
   is_negative = @signs()
   operand = @postfix()
-  @finish(start, if is_negative { :negated(operand) } else { take operand.form })
+  @finish(start, with_sign(is_negative, operand))
 }
 
 // Reads any number of signs, and returns whether they come to a minus.
@@ -111,11 +117,26 @@ fn Parser.signs(edit self) -> Bool {
 fn Parser.postfix(edit self) -> Expression {
   first = @primary()
   var links = List<Link>()
-  while @eat(:quote) {
-    links.push(Link { span: @span_from(first.span), action: :transpose })
+  while @postfix_action() is some(action) {
+    links.push(Link { span: @span_from(first.span), action })
   }
 
   chain(first, links)
+}
+
+fn Parser.postfix_action(edit self) -> Action? {
+  if @eat(:quote) { return :transpose }
+  operator = try power_operator(@next().kind)
+  @at += 1
+  :apply(operator, @exponent())
+}
+
+// An exponent may have signs, which apply to just the value after them.
+fn Parser.exponent(edit self) -> Expression {
+  start = @next().span
+  is_negative = @signs()
+  operand = @primary()
+  @finish(start, with_sign(is_negative, operand))
 }
 
 fn Parser.primary(edit self) -> Expression {
@@ -178,4 +199,8 @@ fn Parser.finish(self, start: Span, take form: Form) -> Expression {
 fn chain(take first: Expression, take links: List<Link>) -> Expression {
   span = links.last()?.span else return first
   Expression { span, form: :chain(first, links) }
+}
+
+fn with_sign(is_negative: Bool, take operand: Expression) -> Form {
+  if is_negative { :negated(operand) } else { take operand.form }
 }
