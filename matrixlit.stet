@@ -24,6 +24,6 @@ pub type Span = errors.Span
 // Returns the matrix that `text` stands for. The text can refer to the matrices in `names`.
 pub fn parse(text: Str, names: Map<Text, Matrix> = Map(), limits: Limits = Limits {}) -> Matrix
     fails ParseError {
-  var evaluator = Evaluator { names, budget: Budget { limits } }
+  var evaluator = Evaluator { names, budget: Budget.new(limits) }
   evaluator.evaluate(parse_tree(text)).matrix
 }

@@ -1,7 +1,7 @@
 // What the operators do to matrices.
 
 import ./assembly { Value }
-import ./budget { Budget }
+import ./budget { Budget, work_for }
 import ./errors { Problem }
 import ./matrix { Matrix, Shape }
 import ./number { Number }
@@ -35,12 +35,17 @@ pub fn apply(operator: Operator, left: Value, right: Value, edit budget: Budget)
   elementwise(operation, left, right, edit budget)
 }
 
+pub fn negated(matrix: Matrix) -> Matrix {
+  Matrix.filled_by(matrix.shape(), (row, column) => matrix.rows[row][column].neg())
+}
+
 fn elementwise(operation: Operation, left: Value, right: Value, edit budget: Budget) -> Matrix {
   shape = if left.matrix.is_scalar() { right.matrix.shape() } else { left.matrix.shape() }
   if not right.matrix.is_scalar() and right.matrix.shape() != shape {
     fail Problem.operands_disagree(left.block(), right.block())
   }
 
+  budget.spend(shape.rows)
   Matrix.filled_by(shape, (row, column) => {
     first = operand_at(left.matrix, row, column)
     second = operand_at(right.matrix, row, column)
@@ -61,6 +66,7 @@ fn matrix_product(left: Value, right: Value, edit budget: Budget) -> Matrix {
   // A column times a row is far larger than either.
   shape = Shape { rows: left.matrix.rows.size, columns: right.matrix.width }
   budget.check_shape(shape)
+  budget.spend(i128(shape.rows) * (shape.columns + 1))
 
   Matrix.filled_by(shape, (row, column) => {
     var total = Number.from_int(0)
@@ -83,6 +89,7 @@ fn calculate(operation: Operation, left: Number, right: Number, edit budget: Bud
   }
 
   budget.check_number(answer)
+  budget.spend(max(work_for(answer), max(work_for(left), work_for(right))))
   answer
 }
 
@@ -97,6 +104,7 @@ fn raise(base: Number, exponent: Number, edit budget: Budget) -> Number {
     power = power.mul(power)
     if exponent.numerator.magnitude.has_bit(bit) { power = power.mul(base) }
     budget.check_number(power)
+    budget.spend(work_for(power))
   }
 
   if not exponent.numerator.negative { return power }

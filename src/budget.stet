@@ -1,7 +1,7 @@
 // The limits that keep a short literal from taking a lot of memory or time.
 
 import ./errors { Problem }
-import ./matrix { Shape }
+import ./matrix { Matrix, Shape }
 import ./number { Number }
 import ./range { Range }
 
@@ -10,9 +10,14 @@ pub data Limits {
   max_elements: Size = 100_000,
   // The most bits in a numerator or a denominator. The default holds 1,233 decimal digits.
   max_number_bits: Size = 4_096,
+  // The most work in one call. Making or copying a row counts as 1, and a number as 1 for every 64
+  // bits of its length.
+  max_work: Size = 1_000_000,
 }
 
-pub data Budget { limits: Limits }
+pub type Budget { pub readonly limits: Limits, work_left: Size }
+
+pub fn Budget.new(limits: Limits) -> Budget { Budget { limits, work_left: limits.max_work } }
 
 pub fn Budget.check_shape(self, shape: Shape) fails Problem {
   claim succeeds == is_within(shape, @limits.max_elements)
@@ -23,10 +28,11 @@ pub fn Budget.check_shape(self, shape: Shape) fails Problem {
   }
 }
 
-pub fn Budget.check_range(self, range: Range) fails Problem {
+// Returns the range's count, if that's within the limit.
+pub fn Budget.check_range(self, range: Range) -> Size fails Problem {
   claim succeeds == (range.count.value() <= @limits.max_elements)
 
-  if range.count.to_int() is some(count) and count <= @limits.max_elements { return }
+  if range.count.to_int() is some(count) and count <= @limits.max_elements { return count }
   fail :range_too_long(range.count, @limits.max_elements)
 }
 
@@ -35,6 +41,25 @@ pub fn Budget.check_number(self, number: Number) fails Problem {
     fail :number_too_long(@limits.max_number_bits)
   }
 }
+
+pub fn Budget.spend(edit self, work: i128) fails Problem {
+  require work >= 0
+
+  if work > @work_left { fail :too_much_work(@limits.max_work) }
+  @work_left -= Int(work)
+}
+
+// Pays for a matrix that was copied, and not calculated.
+pub fn Budget.pay_for(edit self, take matrix: Matrix) -> Matrix fails Problem {
+  for row in matrix.rows {
+    @spend(1)
+    for number in row { @spend(work_for(number)) }
+  }
+
+  matrix
+}
+
+pub fn work_for(number: Number) -> Size { number.bit_length().ceil_div(64) }
 
 pub spec fn is_within(shape: Shape, limit: Int) -> Bool {
   shape.rows <= limit and shape.columns <= limit and shape.rows * shape.columns <= limit

@@ -46,6 +46,7 @@ pub type Problem =
   | range_too_long(Integer, Size)
   | too_many_elements(Shape, Size)
   | number_too_long(Size)
+  | too_much_work(Size)
 
 pub Problem is Shown {
   fn text(self) -> LogLine {
@@ -73,6 +74,7 @@ pub Problem is Shown {
       :too_many_elements(shape, limit) => "a {shape} matrix is too large (max_elements is {limit})"
       :number_too_long(limit) =>
         "a number here is too long to keep exact (max_number_bits is {limit})"
+      :too_much_work(limit) => "this takes too much work (max_work is {limit})"
     }
   }
 }

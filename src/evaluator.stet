@@ -2,9 +2,9 @@
 //
 // A Problem is reported at the innermost expression or link that it came from.
 
-import ./arithmetic { apply }
+import ./arithmetic { apply, negated }
 import ./assembly { Value, assemble }
-import ./budget { Budget }
+import ./budget { Budget, work_for }
 import ./decimals { read_decimal }
 import ./errors { ParseError, Problem, refusal }
 import ./matrix { Matrix }
@@ -29,12 +29,13 @@ fn Evaluator.evaluate_form(edit self, form: Form) -> Matrix fails ParseError | P
     :number(spelling) => {
       max_bits = @budget.limits.max_number_bits
       number = read_decimal(spelling, max_bits) else fail Problem.number_too_long(max_bits)
+      @budget.spend(work_for(number))
       Matrix.from_number(number)
     }
-    :name(name) => @names.get(name) else fail Problem.unknown_name(name)
+    :name(name) => @budget.pay_for(@names.get(name) else fail Problem.unknown_name(name))
     :negated(operand) => {
       value = @evaluate(operand)
-      Matrix.filled_by(value.matrix.shape(), (row, column) => value.matrix.rows[row][column].neg())
+      @budget.pay_for(negated(value.matrix))
     }
     :range(start, step, stop) => {
       first = @evaluate(start).scalar()
@@ -60,7 +61,7 @@ fn Evaluator.evaluate_form(edit self, form: Form) -> Matrix fails ParseError | P
 
 fn Evaluator.act_on(edit self, value: Value, action: Action) -> Matrix fails ParseError | Problem {
   match action {
-    :transpose => value.matrix.transposed()
+    :transpose => @budget.pay_for(value.matrix.transposed())
     :apply(operator, operand) => {
       right = @evaluate(operand)
       apply(operator, value, right, edit @budget)
@@ -69,7 +70,9 @@ fn Evaluator.act_on(edit self, value: Value, action: Action) -> Matrix fails Par
 }
 
 fn Evaluator.expand(edit self, range: Range) -> Matrix fails Problem {
-  @budget.check_range(range)
+  count = @budget.check_range(range)
+  @budget.spend(i128(count) * max(work_for(range.start), work_for(range.step)))
+
   numbers = range.expand()
   for number in numbers { @budget.check_number(number) }
   Matrix.from_row(numbers)
