@@ -2,12 +2,16 @@
 
 pub module
 
-import ./src/budget { Budget }
+// Anyone may type the text, so every index, sum and conversion has to be proved safe.
+must only panic explicitly
+
+import ./src/budget { Budget, is_within }
 import ./src/errors
 import ./src/evaluator { Evaluator }
 import ./src/matrix
 import ./src/number
 import ./src/parser { parse_tree }
+import ./src/range { Range }
 
 pub type Number = number.Number
 pub type Matrix = matrix.Matrix
@@ -24,6 +28,12 @@ pub type Span = errors.Span
 // Returns the matrix that `text` stands for. The text can refer to the matrices in `names`.
 pub fn parse(text: Str, names: Map<Text, Matrix> = Map(), limits: Limits = Limits {}) -> Matrix
     fails ParseError {
+  claim terminates
+  claim if succeeds { is_within(result.shape(), limits.max_elements) }
+
+  // No range is expanded unless its exact count is within the limit.
+  claim before Range.expand(expanded) { expanded.count.value() <= limits.max_elements }
+
   var evaluator = Evaluator { names, budget: Budget.new(limits) }
   evaluator.evaluate(parse_tree(text)).matrix
 }

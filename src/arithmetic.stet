@@ -36,7 +36,7 @@ pub fn apply(operator: Operator, left: Value, right: Value, edit budget: Budget)
 }
 
 pub fn negated(matrix: Matrix) -> Matrix {
-  Matrix.filled_by(matrix.shape(), (row, column) => matrix.rows[row][column].neg())
+  Matrix.filled_by(matrix.shape(), (row, column) => matrix.at(row, column).neg())
 }
 
 fn elementwise(operation: Operation, left: Value, right: Value, edit budget: Budget) -> Matrix {
@@ -55,7 +55,9 @@ fn elementwise(operation: Operation, left: Value, right: Value, edit budget: Bud
 
 // A 1x1 operand goes with every element of the other.
 fn operand_at(matrix: Matrix, row: Size, column: Size) -> read Number {
-  if matrix.is_scalar() { matrix.rows[0][0] } else { matrix.rows[row][column] }
+  proved require matrix.is_scalar() or (row < matrix.rows.size and column < matrix.width)
+
+  if matrix.is_scalar() { matrix.at(0, 0) } else { matrix.at(row, column) }
 }
 
 fn matrix_product(left: Value, right: Value, edit budget: Budget) -> Matrix {
@@ -70,8 +72,9 @@ fn matrix_product(left: Value, right: Value, edit budget: Budget) -> Matrix {
 
   Matrix.filled_by(shape, (row, column) => {
     var total = Number.from_int(0)
-    for index, factor in left.matrix.rows[row] {
-      term = calculate(:multiply, factor, right.matrix.rows[index][column], edit budget)
+    for index in 0..left.matrix.width {
+      factor = left.matrix.at(row, index)
+      term = calculate(:multiply, factor, right.matrix.at(index, column), edit budget)
       total = calculate(:add, total, term, edit budget)
     }
 

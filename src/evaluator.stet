@@ -4,7 +4,7 @@
 
 import ./arithmetic { apply, negated }
 import ./assembly { Value, assemble }
-import ./budget { Budget, work_for }
+import ./budget { Budget, is_within, work_for }
 import ./decimals { read_decimal }
 import ./errors { ParseError, Problem, refusal }
 import ./matrix { Matrix }
@@ -15,6 +15,13 @@ import ./range { Range }
 pub data Evaluator { names: read Map<Text, Matrix>, budget: Budget }
 
 pub fn Evaluator.evaluate(edit self, expression: Expression) -> Value fails ParseError {
+  claim @budget.limits == old @budget.limits
+  claim if succeeds {
+    is_within(result.matrix.shape(), @budget.limits.max_elements)
+  }
+
+  claim before Range.expand(expanded) { expanded.count.value() <= old @budget.limits.max_elements }
+
   {
     matrix = @evaluate_form(expression.form)
     @budget.check_shape(matrix.shape())

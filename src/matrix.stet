@@ -41,8 +41,10 @@ pub fn Matrix.from_rows(take rows: List<List<Number>>) -> Matrix fails RaggedRow
 }
 
 // Makes each element from its row and column, counted from 0.
-pub fn Matrix.filled_by<E>(shape: Shape, element: fn(Size, Size) -> Number fails E) -> Matrix
-    fails E {
+internal inline fn Matrix.filled_by<E>(
+  shape: Shape,
+  element: fn(Size, Size) -> Number fails E,
+) -> Matrix fails E {
   claim if succeeds { result.shape() == shape }
 
   var rows = List<List<Number>>()
@@ -56,7 +58,18 @@ pub fn Matrix.filled_by<E>(shape: Shape, element: fn(Size, Size) -> Number fails
   Matrix { rows, width: shape.columns }
 }
 
-pub fn Matrix.shape(self) -> Shape { Shape { rows: @rows.size, columns: @width } }
+pub fn Matrix.shape(self) -> Shape {
+  claim result.rows == @rows.size and every row in @rows { row.size == result.columns }
+
+  Shape { rows: @rows.size, columns: @width }
+}
+
+// Returns one element. Rows and columns are counted from 0.
+pub fn Matrix.at(self, row: Int, column: Int) -> read Number {
+  require 0 <= row < @rows.size, 0 <= column < @width
+
+  @rows[row][column]
+}
 
 // Returns a copy of the elements, a row at a time.
 pub fn Matrix.elements(self) -> List<Number> { @rows.flat_map(row => row) }
@@ -133,7 +146,7 @@ pub fn join(edit whole: Matrix, take block: Matrix, direction: Direction) {
   match direction {
     :below => whole.rows.append(take block.rows)
     :beside => {
-      whole.width += block.width
+      whole.width = Size.of(whole.width + block.width) else panic("a width is at most 2^56")
       for index, row in take block.rows { whole.rows[index].append(row) }
     }
   }

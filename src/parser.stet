@@ -47,13 +47,15 @@ table power_operator(kind: Kind) -> Operator? {
   else       => none
 }
 
-// `at` never moves past the last token, which is `:end`.
-type Parser { text: Str, tokens: List<Token>, at: Size = 0 }
+// `rest` is the tokens that are still to be read, and `last` is where the one before them was.
+type Parser { text: Str, rest: [Token], last: Span }
+  claim every method { @rest.size <= old @rest.size }
 
 pub fn parse_tree(text: Str) -> Expression fails ParseError {
-  var parser = Parser { text, tokens: resolve_spacing(tokenize(text)) }
+  tokens = resolve_spacing(tokenize(text))
+  var parser = Parser { text, rest: tokens, last: Span { start: 0, end: 0, line: 1, column: 1 } }
   tree = parser.expression() catch TooDeep(_) {
-    fail refusal(parser.tokens[parser.at - 1].span, :nested_too_deeply(max_nesting))
+    fail refusal(parser.last, :nested_too_deeply(max_nesting))
   }
 
   if parser.next().kind is not :end { fail refusal(parser.next().span, :expected(:end)) }
@@ -62,6 +64,7 @@ pub fn parse_tree(text: Str) -> Expression fails ParseError {
 
 fn Parser.expression(edit self) -> Expression {
   max_depth max_nesting + 1
+  claim if succeeds { @rest.size < old @rest.size }
 
   first = @sum()
   if not @eat(:colon) { return first }
@@ -76,10 +79,12 @@ fn Parser.expression(edit self) -> Expression {
 }
 
 fn Parser.sum(edit self) -> Expression {
+  claim if succeeds { @rest.size < old @rest.size }
+
   first = @product()
   var links = List<Link>()
   while sum_operator(@next().kind) is some(operator) {
-    @at += 1
+    @advance()
     operand = @product()
     links.push(Link { span: @span_from(first.span), action: :apply(operator, operand) })
   }
@@ -88,10 +93,12 @@ fn Parser.sum(edit self) -> Expression {
 }
 
 fn Parser.product(edit self) -> Expression {
+  claim if succeeds { @rest.size < old @rest.size }
+
   first = @signed()
   var links = List<Link>()
   while product_operator(@next().kind) is some(operator) {
-    @at += 1
+    @advance()
     operand = @signed()
     links.push(Link { span: @span_from(first.span), action: :apply(operator, operand) })
   }
@@ -100,6 +107,8 @@ fn Parser.product(edit self) -> Expression {
 }
 
 fn Parser.signed(edit self) -> Expression {
+  claim if succeeds { @rest.size < old @rest.size }
+
   start = @next().span
   is_negative = @signs()
   operand = @postfix()
@@ -115,6 +124,8 @@ fn Parser.signs(edit self) -> Bool {
 }
 
 fn Parser.postfix(edit self) -> Expression {
+  claim if succeeds { @rest.size < old @rest.size }
+
   first = @primary()
   var links = List<Link>()
   while @postfix_action() is some(action) {
@@ -125,9 +136,11 @@ fn Parser.postfix(edit self) -> Expression {
 }
 
 fn Parser.postfix_action(edit self) -> Action? {
+  claim if succeeds and result is not none { @rest.size < old @rest.size }
+
   if @eat(:quote) { return :transpose }
   operator = try power_operator(@next().kind)
-  @at += 1
+  @advance()
   :apply(operator, @exponent())
 }
 
@@ -140,12 +153,12 @@ fn Parser.exponent(edit self) -> Expression {
 }
 
 fn Parser.primary(edit self) -> Expression {
-  start = @next().span
-  if @eat(:number) {
-    return @finish(start, :number(@text[start.start..start.end]))
-  }
+  claim if succeeds { @rest.size < old @rest.size }
 
-  if @eat(:name) { return @finish(start, :name(@text[start.start..start.end])) }
+  start = @next().span
+  if @eat(:number) { return @finish(start, :number(@last_text())) }
+
+  if @eat(:name) { return @finish(start, :name(@last_text())) }
   if @eat(:open_bracket) { return @brackets(start) }
   if not @eat(:open_parenthesis) { fail refusal(start, :expected(:value)) }
 
@@ -168,6 +181,8 @@ fn Parser.brackets(edit self, start: Span) -> Expression {
 }
 
 fn Parser.row(edit self) -> Expression {
+  claim if succeeds { @rest.size < old @rest.size }
+
   start = @next().span
   var blocks = List<Expression>()
   loop {
@@ -181,16 +196,27 @@ fn Parser.row(edit self) -> Expression {
   }
 }
 
-fn Parser.next(self) -> Token { @tokens[@at] }
+fn Parser.next(self) -> Token {
+  @rest.first() else panic("the token `:end` is never consumed")
+}
+
+fn Parser.advance(edit self) {
+  @last = @next().span
+  @rest = @rest[1..]
+}
+
+fn Parser.last_text(self) -> Str {
+  @text.slice(@last.start, @last.end) else panic("a token is a part of the text")
+}
 
 fn Parser.eat(edit self, kind: Kind) -> Bool {
   if @next().kind != kind { return false }
-  @at += 1
+  @advance()
   true
 }
 
 // Returns the span from `start` to the last token that was read.
-fn Parser.span_from(self, start: Span) -> Span { Span { ..start, end: @tokens[@at - 1].span.end } }
+fn Parser.span_from(self, start: Span) -> Span { Span { ..start, end: @last.end } }
 
 fn Parser.finish(self, start: Span, take form: Form) -> Expression {
   Expression { span: @span_from(start), form }
