@@ -1,5 +1,7 @@
 // Why a literal was refused, and where.
 
+part underline
+
 import big { Integer }
 import ./matrix { Direction, Shape }
 
