@@ -37,9 +37,9 @@ fn marks_below(line: Str, line_start: Size, spans: [Span]) -> Text {
     at += size
   }
 
-  // An empty span stands for the end of the text.
+  // A line break, or the end of the text, is marked just past the last character.
   line_end = line_start + line.size
-  if spans.any(span => span.start == line_end and span.end == line_end) { marks.push('^') }
+  if spans.any(span => span.start == line_end) { marks.push('^') }
   marks.trim_end()
 }
 
