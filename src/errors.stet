@@ -43,7 +43,7 @@ pub type Problem =
   | text_after_continuation
   | expected(Expected)
   | unclosed
-  // Each of these ends with the limit that was passed.
+  // Each of these ends with the limit that was exceeded.
   | nested_too_deeply(Size)
   | range_too_long(Integer, Size)
   | too_many_elements(Shape, Size)
