@@ -77,7 +77,7 @@ Brackets and parentheses nest at most 64 deep. With these defaults, the worst sh
 ## What's proved, and what's tested
 These are proved for every input:
 - Every matrix is a rectangle, and the one that `parse` returns is within `max_elements`.
-- Blocks are joined just when their sizes agree, and the result has their elements in order, with nothing padded or dropped. Otherwise the error holds two of those blocks, which really disagree.
+- Within the limits, blocks are joined just when their sizes agree, and the result has their elements in order, with nothing padded or dropped. Otherwise the error holds two of those blocks, which really disagree.
 - A range has exactly the steps that don't pass its end, and `parse` never expands one whose count is over `max_elements`.
 - A transpose puts each element in its mirrored place.
 - The sum, difference, product and quotient of two numbers are exact.

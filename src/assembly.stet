@@ -32,6 +32,7 @@ pub fn assemble(take values: List<Value>, direction: Direction) -> Matrix fails 
 
   var whole = Matrix.empty(), previous: Block? = none
   for index, value in take values {
+    // The blocks so far all fit, and `whole` holds just their elements.
     invariant all_fit(given[..index], direction)
     invariant is_joined(whole, given[..index], direction)
     invariant if previous is some(neighbor) {

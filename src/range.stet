@@ -57,7 +57,6 @@ proof fn quotient_is_last_step(
 
   claim (steps <= quotient) == stays_within(start, step, stop, steps)
 
-  prove (stride > 0) == (step.top() > 0)
   prove (steps <= quotient)
     == if stride > 0 { steps * stride <= distance } else { steps * stride >= distance }
 }
