@@ -17,6 +17,12 @@ test "a conversion gives none where the number doesn't fit" {
   expect ratio(1, 2).to_int() is none and huge.to_int() is none and huge.to_float() is none
 }
 
+test "a float is the nearest one, with the number's sign" (top: i32, bottom: Nonzero) {
+  expect ratio(top, bottom).to_float() == F64(top) / F64(bottom)
+}
+
+expect ratio(-1, 4).to_float() == -0.25 and ratio(-6, 3).to_int() == -2
+
 test "equal fractions compare equal" (top: i16, bottom: Nonzero, factor: Nonzero) {
   expect ratio(Int(top) * factor, Int(bottom) * factor) == ratio(top, bottom)
 }

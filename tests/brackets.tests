@@ -43,7 +43,7 @@ expect disagreement("[0 [1; 2 3] 4]") == "<2 3> 1x2 below <1> 1x1"
 expect disagreement("[1 2; 3; 4 5 6]") == "<3> 1x1 below <1 2> 1x2"
 
 test "a message says where both blocks are" {
-  message = value_of("[1 2\n  3]") catch error { "{error}" }
+  message = value_of("[1 2{each("\n", "\r\n")}  3]") catch error { "{error}" }
   expect message
     == "line 2, column 3: this 1x1 block can't go below "
       + "the 1x2 block at line 1, column 2: their widths differ"

@@ -15,6 +15,9 @@ expect refusal_of("0^-1") == "<0^-1> this divides by zero"
 expect refusal_of("[1 2; 3 4]^2")
   == "<[1 2; 3 4]^2> the 2x2 block at line 1, column 1 has to be a single number"
 
+expect refusal_of("[1; 2]^2")
+  == "<[1; 2]^2> the 2x1 block at line 1, column 1 has to be a single number"
+
 expect refusal_of("2^[1 2]")
   == "<2^[1 2]> the 1x2 block at line 1, column 3 has to be a single number"
 
