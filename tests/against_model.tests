@@ -1,0 +1,144 @@
+// Compares `parse` with the plain model: the same elements, or the same reason and the same blocks.
+
+import matrixlit { Block, Limits, Matrix, Problem, Span, parse }
+import sim
+import ./fraction { whole }
+import ./model { model_outcome }
+import ./model_values { Grid, Rules }
+
+const roomy = Rules { max_elements: 40, max_bits: 200 }
+const tight = Rules { max_elements: 4, max_bits: 6 }
+
+fn compare(texts: [Text], rules: Rules) {
+  names: Map<Text, Matrix> = Map.of_pairs([("A", parse("[1 2; 3 4]")), ("v_1", parse("[5 -6 0]"))])
+  grids: Map<Text, Grid> = Map.of_pairs([
+    ("A", Grid { height: 2, width: 2, cells: [1, 2, 3, 4].map(cell => whole(cell)) }),
+    ("v_1", Grid { height: 1, width: 3, cells: [5, -6, 0].map(cell => whole(cell)) }),
+  ])
+
+  for text in texts {
+    expect (text, outcome(text, names, rules)) == (text, model_outcome(text, grids, rules))
+  }
+}
+
+fn outcome(text: Str, names: Map<Text, Matrix>, rules: Rules) -> Text {
+  limits = Limits { max_elements: rules.max_elements, max_number_bits: rules.max_bits }
+  matrix = parse(text, names, limits) catch error {
+    expect (error.spans() + [error.span]).all(span => has_its_place(span, text))
+    return reason(error.problem)
+  }
+
+  "{matrix.shape()} {matrix.rows}"
+}
+
+fn has_its_place(span: Span, text: Str) -> Bool {
+  lines = text[..span.start].split('\n').list()
+  span.line == lines.size and span.column == lines[lines.size - 1].size + 1
+}
+
+// Words a problem as the model does.
+fn reason(problem: Problem) -> Text {
+  match problem {
+    :blocks_disagree(direction, first, second) =>
+      "blocks_disagree {direction.name} {place(first)} {place(second)}"
+    :operands_disagree(left, right) => "operands_disagree {place(left)} {place(right)}"
+    :not_a_scalar(block) => "not_a_scalar {place(block)}"
+    :too_many_elements(shape, _) => "too_many_elements {shape}"
+    :unknown_name(_) => "unknown_name"
+    :division_by_zero => "division_by_zero"
+    :fractional_exponent => "fractional_exponent"
+    :zero_step => "zero_step"
+    :range_too_long(_, _) => "range_too_long"
+    :number_too_long(_) => "number_too_long"
+    :too_many_colons
+      | :unexpected_character
+      | :text_after_continuation
+      | :expected(_)
+      | :unclosed => "malformed"
+    :nested_too_deeply(_) | :too_much_work(_) => "{problem}"
+  }
+}
+
+fn place(block: Block) -> Text { "{block.span.start}..{block.span.end} {block.shape}" }
+
+const operators: List<Text> = ["+", "-", "*", "/", "^", ".*", "./", ".^", ":"]
+
+// One of every shape up to 2x2, and some longer ones.
+const operands: List<Text> = [
+  "0", "3", "(-2)", "0.5", "[]", "(1:0)", "(1:0)'", "[2 -3]", "[2; -3]", "[0 1/2]", "A", "A'",
+  "v_1", "v_1'", "[v_1; 1:3]", "[v_1; 1:3]'", "([1; 2]*(1:0))", "([1; 2]*(1:0))'",
+]
+
+test "every operator and join agrees with the model, on every pair of shapes" {
+  between = each(operators + [" ", ";"])
+  texts = operands.flat_map(left => operands.map(right => "[{left}{between}{right}]"))
+  compare(texts, each(roomy, tight))
+}
+
+test "every pair of operators has the model's precedence, with every spacing" {
+  first = each(operators)
+  for second in operators {
+    for (before, after) in [("", ""), (" ", ""), ("", " "), (" ", " ")] {
+      rest = ["3", "-3", "[1 3]'"].map(last => "{first}2{before}{second}{after}{last}")
+      compare(rest.flat_map(tail => ["[7{tail}]", "-7{tail}"]), roomy)
+    }
+  }
+}
+
+test "powers agree with repeated multiplication" (top: i8, bottom: u8, exponent: i8) {
+  compare(["({top}/{bottom})^{exponent}", "[{top} {bottom}].^({exponent}/2)"], Rules {
+    ..roomy,
+    max_bits: 600,
+  })
+}
+
+const fragments: List<Text> = [
+  "1", "0", "2.", ".5", "e", "A", "[1;2]", "[]", " ", "\t", "+", "-", "*", "/", "^", ".", "'", ":",
+  ",", ";", "\n", "\r\n", "...\n", "...", "[", "]", "(", ")",
+]
+
+test "any three fragments agree with the model" {
+  first = each(fragments)
+  runs = fragments.flat_map(second => fragments.map(third => "{first}{second}{third}"))
+  compare(runs.map(run => "[3{run}]"), roomy)
+}
+
+test "generated literals agree with the model, whole or damaged" (is_tight: Bool) {
+  var texts = List<Text>()
+  for _ in 0..20 {
+    text = if Sim.below(4) == 0 { expression(2) } else { brackets(2) }
+    at = Sim.below(text.size)
+    texts.extend([text, "{text[..at]}{pick(fragments)}{text[at + Sim.below(2)..]}"])
+  }
+
+  compare(texts, if is_tight { tight } else { roomy })
+}
+
+fn brackets(depth: Int) -> Text {
+  width = 1 + Sim.below(3)
+  rows = List.filled_by(1 + Sim.below(2), _ => {
+    List.filled_by(width, _ => expression(depth)).join(pick([" ", " ", ",", " , ", "...\r\n"]))
+  })
+
+  "[{space()}{rows.join(pick([";", " ; ", "\n", "\r\n", ",;\n"]))}{space()}]"
+}
+
+fn expression(depth: Int) -> Text {
+  if depth == 0 {
+    return pick(["1", "2", "3", "7", "0.5", "2.", "15e-1", "1E+1"])
+  }
+
+  match Sim.below(12) {
+    0 | 1 | 2 => expression(0)
+    3 => "{pick(["-", "+", "--"])}{space()}{expression(depth - 1)}"
+    4 => "({space()}{expression(depth - 1)}{pick(["", " ", "\n"])})"
+    5 => "{expression(depth - 1)}{space()}{pick(["'", ".'"])}"
+    6 => brackets(depth - 1)
+    7 => pick(operands)
+    else => "{expression(depth - 1)}{space()}{pick(operators)}{space()}{expression(depth - 1)}"
+  }
+}
+
+fn space() -> Text { pick(["", "", "", "", " ", " ", "\t", " ... \n"]) }
+
+fn pick(choices: List<Text>) -> Text { choices[Sim.below(choices.size)] }
