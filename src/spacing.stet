@@ -6,8 +6,21 @@ import ./lexer { Kind, Token }
 
 // Also drops the line breaks that aren't directly inside brackets, where they're only spaces.
 pub fn resolve_spacing(tokens: [Token]) -> List<Token> {
+  claim result == spaced(tokens, tokens.size)
+
+  // Spacing only adds commas and drops line breaks, so no value or operator is lost or moved.
+  claim without_separators(result) == without_separators(tokens)
+
   var resolved = List<Token>(), openers = List<Kind>()
   for index, token in tokens {
+    invariant resolved == spaced(tokens, index)
+    invariant without_separators(resolved) == without_separators(tokens[..index])
+
+    // Each token that's left can close at most one more enclosure.
+    invariant every outward in 0..=tokens.size - index {
+      enclosure(tokens, index, outward) == openers.get(openers.size - 1 - outward)
+    }
+
     is_in_brackets = openers.last() is some(:open_bracket)
     if token.kind is :line_break and not is_in_brackets { continue }
 
@@ -41,3 +54,51 @@ fn ends_value(kind: Kind) -> Bool {
 }
 
 fn has_space_between(first: Token, second: Token) -> Bool { first.span.end < second.span.start }
+
+// The first `count` tokens, with a comma before each one that starts a new element.
+pub spec fn spaced(tokens: [Token], count: Int) -> [Token] {
+  if not (0 < count <= tokens.size) { return [] }
+
+  index = count - 1
+  token = tokens[index]
+  before = spaced(tokens, index)
+  if enclosure(tokens, index, 0) is not some(:open_bracket) {
+    return if token.kind is :line_break { before } else { before + [token] }
+  }
+
+  if not is_new_element(tokens, index) { return before + [token] }
+  before + [Token { kind: :comma, span: Span { ..token.span, end: token.span.start } }, token]
+}
+
+// The spacing rule. After a complete value and a space, a new element starts at another value, or
+// at a sign that has no space after it.
+spec fn is_new_element(tokens: [Token], index: Int) -> Bool {
+  if not (0 < index < tokens.size - 1) { return false }
+
+  token = tokens[index]
+  follows_value =
+    tokens[index - 1].kind is :number | :name | :quote | :close_bracket | :close_parenthesis
+  has_space_before = tokens[index - 1].span.end < token.span.start
+  has_space_after = token.span.end < tokens[index + 1].span.start
+  is_sign = token.kind is :plus | :minus
+  is_value = token.kind is :number | :name | :open_bracket | :open_parenthesis
+  follows_value and has_space_before and (is_value or (is_sign and not has_space_after))
+}
+
+// Looks back from `index` for the [ or ( that's still open there, skipping the innermost `outward`.
+spec fn enclosure(tokens: [Token], index: Int, outward: Int) -> Kind? {
+  decreases index
+
+  if not (0 < index <= tokens.size) { return none }
+  kind = tokens[index - 1].kind
+  match kind {
+    :open_bracket | :open_parenthesis if outward == 0 => kind
+    :open_bracket | :open_parenthesis => enclosure(tokens, index - 1, outward - 1)
+    :close_bracket | :close_parenthesis => enclosure(tokens, index - 1, outward + 1)
+    else => enclosure(tokens, index - 1, outward)
+  }
+}
+
+spec fn without_separators(tokens: [Token]) -> [Token] {
+  tokens.filter(token => token.kind is not :comma | :line_break)
+}
