@@ -2,11 +2,41 @@
 //
 // The claims compare fractions by cross-multiplying, since a/b == c/d just when a*d == c*b.
 
-import big { Integer }
+import big { Integer, Nat }
+import ./ratio { already_reduced, dividing_by_gcd_reduces, equal_fractions, gcd, is_reduced }
 
 // A fraction in its lowest terms, with the sign on the numerator, so `==` compares values.
 pub type Number { pub readonly numerator: Integer, pub readonly denominator: Integer }
   claim @denominator.value() > 0
+  claim if is_library_gcd_right() { is_reduced(@numerator.value(), @denominator.value()) }
+
+// The library's gcd is only tested, so claims that rely on it say so. We keep it because Euclid's
+// algorithm, which could be proved, takes 8 times as long on the longest numbers.
+pub spec fn is_library_gcd_right() -> Bool {
+  opaque
+
+  every first: Nat {
+    every second: Nat {
+      if first.gcd(second) returns common { common.value() == gcd(first.value(), second.value()) }
+    }
+  }
+}
+
+// `==` is true of two numbers just when they have the same value.
+pub proof fn equality_is_by_value(first: Number, second: Number) {
+  claim if is_library_gcd_right() {
+    (first == second) == first.is_ratio(second.top(), second.bottom())
+  }
+
+  if first.is_ratio(second.top(), second.bottom()) {
+    equal_fractions(first.top(), first.bottom(), second.top(), second.bottom())
+  }
+
+  already_reduced(first.top(), first.bottom())
+  already_reduced(second.top(), second.bottom())
+  first.numerator.equals_by_value(second.numerator)
+  first.denominator.equals_by_value(second.denominator)
+}
 
 pub Number is Equal
 
@@ -54,7 +84,15 @@ pub fn lowest_terms(take numerator: Integer, take denominator: Integer) -> Numbe
   if denominator.to_int() == 1 { return Number { numerator, denominator } }
 
   common = numerator.magnitude.gcd(denominator.magnitude).to_integer()
-  Number { numerator: divide_out(numerator, common), denominator: divide_out(denominator, common) }
+  top = divide_out(numerator, common)
+  bottom = divide_out(denominator, common)
+  prove if is_library_gcd_right() { is_reduced(top.value(), bottom.value()) } by {
+    unfold is_library_gcd_right()
+    prove common.value() == gcd(numerator.magnitude.value(), denominator.magnitude.value())
+    dividing_by_gcd_reduces(numerator.value(), denominator.value(), top.value(), bottom.value())
+  }
+
+  Number { numerator: top, denominator: bottom }
 }
 
 // The library doesn't prove that its gcd divides both numbers, so that's checked here.

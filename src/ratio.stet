@@ -1,0 +1,28 @@
+// Rational numbers as mathematics has them, for claims to compare the package's numbers with.
+
+part proofs/ratio
+
+// Only `reduced` makes these, so each value has just one form.
+pub spec data Ratio { top: Int, bottom: Int }
+
+// Returns top/bottom in its lowest terms, with the sign on top. A `bottom` of 0 gives 0.
+pub spec fn reduced(top: Int, bottom: Int) -> Ratio {
+  opaque
+
+  claim result.bottom > 0
+
+  if bottom == 0 { return Ratio { top: 0, bottom: 1 } }
+  divisor = if bottom < 0 { -gcd(top, bottom) } else { gcd(top, bottom) }
+  proof gcd_divides(top, bottom)
+  Ratio { top: top / divisor, bottom: bottom / divisor }
+}
+
+pub spec fn is_reduced(top: Int, bottom: Int) -> Bool { bottom > 0 and gcd(top, bottom) == 1 }
+
+// Euclid's algorithm.
+pub spec fn gcd(first: Int, second: Int) -> Int {
+  decreases second.abs()
+  claim result >= 0 and (result == 0) == (first == 0 and second == 0)
+
+  if second == 0 { first.abs() } else { gcd(second.abs(), first.abs() % second.abs()) }
+}
