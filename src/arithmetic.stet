@@ -1,10 +1,12 @@
 // What the operators do to matrices.
 
+import big
 import ./assembly { Value }
 import ./budget { Budget, work_for }
 import ./errors { Problem }
 import ./matrix { Matrix, Shape }
-import ./number { Number }
+import ./number { Number, is_library_gcd_right }
+import ./ratio { already_reduced, next_bit_of_power, power_of_zero }
 
 pub type Operation = add | subtract | multiply | divide | raise
 
@@ -99,17 +101,39 @@ fn calculate(operation: Operation, left: Number, right: Number, edit budget: Bud
 // Squares and multiplies, from the exponent's top bit down. No value on the way is longer than the
 // answer, so checking each one stops 9^1e99 early, and refuses nothing that would have fit.
 fn raise(base: Number, exponent: Number, edit budget: Budget) -> Number {
+  spec times = exponent.exact()
+  spec divides_by_zero = base.exact().top == 0 and times.top < 0
+
+  claim if succeeds {
+    times.bottom == 1 and not divides_by_zero and result.exact() == base.exact().to_the(times.top)
+  }
+
+  claim if fails problem {
+    match problem {
+      :fractional_exponent => times.bottom != 1 or not is_library_gcd_right()
+      :division_by_zero => times.bottom == 1 and divides_by_zero
+      else => problem is :number_too_long(_) | :too_much_work(_)
+    }
+  }
+
   // Most roots have no exact value.
+  proof already_reduced(exponent.top(), exponent.bottom())
   if not exponent.is_whole() { fail Problem.fractional_exponent }
 
+  spec size = exponent.numerator.magnitude.value()
+  prove times.top == exponent.top() and times.bottom == 1
   var power = Number.from_int(1)
   for bit in reverse 0..exponent.numerator.magnitude.bit_length() {
+    invariant power.exact() == base.exact().to_the(size / big.power(2, bit))
+
+    proof next_bit_of_power(base.exact(), size, bit)
     power = power.mul(power)
     if exponent.numerator.magnitude.has_bit(bit) { power = power.mul(base) }
     budget.check_number(power)
     budget.spend(work_for(power))
   }
 
+  proof power_of_zero(base.exact(), size)
   if not exponent.numerator.negative { return power }
   Number.from_int(1).div(power) else fail Problem.division_by_zero
 }

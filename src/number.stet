@@ -3,7 +3,11 @@
 // The claims compare fractions by cross-multiplying, since a/b == c/d just when a*d == c*b.
 
 import big { Integer, Nat }
-import ./ratio { already_reduced, dividing_by_gcd_reduces, equal_fractions, gcd, is_reduced }
+import ./ratio {
+  Ratio, already_reduced, dividing_by_gcd_reduces, equal_fractions, gcd, is_reduced,
+  negating_first_changes_nothing, reduced, reducing_first_changes_nothing, reducing_keeps_sign,
+  whole,
+}
 
 // A fraction in its lowest terms, with the sign on the numerator, so `==` compares values.
 pub type Number { pub readonly numerator: Integer, pub readonly denominator: Integer }
@@ -50,6 +54,8 @@ pub Number is Shown {
 pub spec fn Number.top(self) -> Int { @numerator.value() }
 pub spec fn Number.bottom(self) -> Int { @denominator.value() }
 
+internal spec fn Number.exact(self) -> Ratio { reduced(@top(), @bottom()) }
+
 // Whether this number is exactly top/bottom.
 pub spec fn Number.is_ratio(self, top: Int, bottom: Int) -> Bool {
   @top() * bottom == top * @bottom()
@@ -57,6 +63,7 @@ pub spec fn Number.is_ratio(self, top: Int, bottom: Int) -> Bool {
 
 pub fn Number.from_int(value: Int) -> Number {
   claim result.top() == value and result.bottom() == 1
+  claim result.exact() == whole(value)
 
   Number.from_integer(Integer.from_int(value))
 }
@@ -71,6 +78,13 @@ pub fn Number.from_integer(take value: Integer) -> Number {
 pub fn Number.fraction(numerator: Integer, denominator: Integer) -> Number? {
   claim (result is none) == (denominator.value() == 0)
   claim if result is some(number) { number.is_ratio(numerator.value(), denominator.value()) }
+  claim if result is some(number) {
+    number.exact() == reduced(numerator.value(), denominator.value())
+  } by {
+    if result is some(number) {
+      equal_fractions(number.top(), number.bottom(), numerator.value(), denominator.value())
+    }
+  }
 
   if denominator.is_zero() { return none }
   if denominator.negative { return lowest_terms(numerator.neg(), denominator.neg()) }
@@ -80,6 +94,9 @@ pub fn Number.fraction(numerator: Integer, denominator: Integer) -> Number? {
 pub fn lowest_terms(take numerator: Integer, take denominator: Integer) -> Number {
   proved require denominator.value() > 0
   claim result.is_ratio((old numerator).value(), (old denominator).value())
+  claim result.exact() == reduced(numerator.value(), denominator.value()) by {
+    equal_fractions(result.top(), result.bottom(), numerator.value(), denominator.value())
+  }
 
   if denominator.to_int() == 1 { return Number { numerator, denominator } }
 
@@ -121,6 +138,9 @@ pub fn Number.bit_length(self) -> Int {
 
 pub fn Number.neg(self) -> Number {
   claim result.is_ratio(-@top(), @bottom())
+  claim result.exact() == @exact().negated() by {
+    negating_first_changes_nothing(@top(), @bottom())
+  }
 
   Number { numerator: @numerator.neg(), denominator: @denominator }
 }
@@ -130,7 +150,9 @@ pub fn Number.add(self, other: Number) -> Number {
     @top() * other.bottom() + other.top() * @bottom(),
     @bottom() * other.bottom(),
   )
+  claim result.exact() == @exact().plus(other.exact())
 
+  proof reducing_first_changes_nothing(@top(), @bottom(), other.top(), other.bottom())
   numerator = @numerator.mul(other.denominator).add(other.numerator.mul(@denominator))
   lowest_terms(numerator, @denominator.mul(other.denominator))
 }
@@ -140,14 +162,18 @@ pub fn Number.sub(self, other: Number) -> Number {
     @top() * other.bottom() - other.top() * @bottom(),
     @bottom() * other.bottom(),
   )
+  claim result.exact() == @exact().minus(other.exact())
 
+  proof reducing_first_changes_nothing(@top(), @bottom(), other.top(), other.bottom())
   numerator = @numerator.mul(other.denominator).sub(other.numerator.mul(@denominator))
   lowest_terms(numerator, @denominator.mul(other.denominator))
 }
 
 pub fn Number.mul(self, other: Number) -> Number {
   claim result.is_ratio(@top() * other.top(), @bottom() * other.bottom())
+  claim result.exact() == @exact().times(other.exact())
 
+  proof reducing_first_changes_nothing(@top(), @bottom(), other.top(), other.bottom())
   lowest_terms(@numerator.mul(other.numerator), @denominator.mul(other.denominator))
 }
 
@@ -158,5 +184,10 @@ pub fn Number.div(self, divisor: Number) -> Number? {
     quotient.is_ratio(@top() * divisor.bottom(), @bottom() * divisor.top())
   }
 
+  claim (result is none) == (divisor.exact().top == 0)
+  claim if result is some(quotient) { quotient.exact() == @exact().over(divisor.exact()) }
+
+  proof reducing_keeps_sign(divisor.top(), divisor.bottom())
+  proof reducing_first_changes_nothing(@top(), @bottom(), divisor.top(), divisor.bottom())
   Number.fraction(@numerator.mul(divisor.denominator), @denominator.mul(divisor.numerator))
 }

@@ -2,6 +2,8 @@
 
 part proofs/ratio
 
+import big { power, square_and_multiply }
+
 // Only `reduced` makes these, so each value has just one form.
 pub spec data Ratio { top: Int, bottom: Int }
 
@@ -25,4 +27,29 @@ pub spec fn gcd(first: Int, second: Int) -> Int {
   claim result >= 0 and (result == 0) == (first == 0 and second == 0)
 
   if second == 0 { first.abs() } else { gcd(second.abs(), first.abs() % second.abs()) }
+}
+
+pub spec fn whole(value: Int) -> Ratio { reduced(value, 1) }
+
+pub spec fn Ratio.negated(self) -> Ratio { reduced(-@top, @bottom) }
+
+pub spec fn Ratio.plus(self, other: Ratio) -> Ratio {
+  reduced(@top * other.bottom + other.top * @bottom, @bottom * other.bottom)
+}
+
+pub spec fn Ratio.minus(self, other: Ratio) -> Ratio {
+  reduced(@top * other.bottom - other.top * @bottom, @bottom * other.bottom)
+}
+
+pub spec fn Ratio.times(self, other: Ratio) -> Ratio {
+  reduced(@top * other.top, @bottom * other.bottom)
+}
+
+pub spec fn Ratio.over(self, other: Ratio) -> Ratio {
+  reduced(@top * other.bottom, @bottom * other.top)
+}
+
+pub spec fn Ratio.to_the(self, exponent: Int) -> Ratio {
+  raised = reduced(power(@top, exponent.abs()), power(@bottom, exponent.abs()))
+  if exponent < 0 { whole(1).over(raised) } else { raised }
 }

@@ -89,3 +89,79 @@ pub proof fn already_reduced(top: Int, bottom: Int) {
 
   unfold reduced(top, bottom)
 }
+
+// Arithmetic on a/b and c/d gives the same answer whether or not they're reduced first.
+pub proof fn reducing_first_changes_nothing(a: Int, b: Int, c: Int, d: Int) {
+  require b != 0, d != 0
+
+  spec left = reduced(a, b)
+  spec right = reduced(c, d)
+  claim left.plus(right) == reduced(a * d + c * b, b * d)
+  claim left.minus(right) == reduced(a * d - c * b, b * d)
+  claim left.times(right) == reduced(a * c, b * d)
+  claim if c != 0 { left.over(right) == reduced(a * d, b * c) }
+
+  factor = common_factor(a, b) * common_factor(c, d)
+  prove left.top * right.bottom * factor == a * d
+  prove right.top * left.bottom * factor == c * b
+  prove left.top * right.top * factor == a * c
+  prove left.bottom * right.bottom * factor == b * d
+  bottom = left.bottom * right.bottom
+  scaling_changes_nothing(left.top * right.bottom + right.top * left.bottom, bottom, factor)
+  scaling_changes_nothing(left.top * right.bottom - right.top * left.bottom, bottom, factor)
+  scaling_changes_nothing(left.top * right.top, bottom, factor)
+  if c != 0 {
+    scaling_changes_nothing(left.top * right.bottom, left.bottom * right.top, factor)
+  }
+}
+
+pub proof fn negating_first_changes_nothing(top: Int, bottom: Int) {
+  require bottom != 0
+  claim reduced(top, bottom).negated() == reduced(-top, bottom)
+
+  scaling_changes_nothing(
+    -reduced(top, bottom).top,
+    reduced(top, bottom).bottom,
+    common_factor(top, bottom),
+  )
+}
+
+pub proof fn reducing_keeps_sign(top: Int, bottom: Int) {
+  require bottom > 0
+  claim (reduced(top, bottom).top == 0) == (top == 0)
+    and (reduced(top, bottom).top > 0) == (top > 0)
+
+  prove reduced(top, bottom).top * common_factor(top, bottom) == top
+}
+
+// Taking in one more of the exponent's bits squares the power, and multiplies it if that bit is
+// set.
+pub proof fn next_bit_of_power(base: Ratio, exponent: Int, bit: Int) {
+  require base.bottom > 0, exponent >= 0, bit >= 0
+
+  spec done = exponent / power(2, bit + 1)
+  spec squared = base.to_the(done).times(base.to_the(done))
+  claim base.to_the(exponent / power(2, bit))
+    == if exponent / power(2, bit) % 2 == 1 { squared.times(base) } else { squared }
+
+  top = power(base.top, done)
+  bottom = power(base.bottom, done)
+  square_and_multiply(base.top, exponent, bit)
+  square_and_multiply(base.bottom, exponent, bit)
+  reducing_first_changes_nothing(top, bottom, top, bottom)
+  prove squared == reduced(top * top, bottom * bottom)
+  scaling_changes_nothing(
+    squared.top * base.top,
+    squared.bottom * base.bottom,
+    common_factor(top * top, bottom * bottom),
+  )
+}
+
+pub proof fn power_of_zero(base: Ratio, exponent: Int) {
+  require base.bottom > 0, exponent >= 0
+  claim (base.to_the(exponent).top == 0) == (base.top == 0 and exponent > 0)
+
+  prove (power(base.top, exponent) == 0) == (base.top == 0 and exponent > 0)
+
+  reducing_keeps_sign(power(base.top, exponent), power(base.bottom, exponent))
+}
