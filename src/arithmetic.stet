@@ -4,6 +4,10 @@ import big
 import ./assembly { Value }
 import ./budget { Budget, work_for }
 import ./errors { Problem }
+import ./grid {
+  applied, calculated, dot, equal_cells, fault_of, grid_of, is_defined, is_excused, multiplied,
+  paired,
+}
 import ./matrix { Matrix, Shape }
 import ./number { Number, is_library_gcd_right }
 import ./ratio { already_reduced, next_bit_of_power, power_of_zero }
@@ -22,6 +26,13 @@ pub type Operator =
 
 pub fn apply(operator: Operator, left: Value, right: Value, edit budget: Budget) -> Matrix
     fails Problem {
+  spec meant = applied(operator, left.piece(), right.piece(), old budget.limits.max_elements)
+
+  claim if succeeds { meant returns grid and grid_of(result) == grid }
+  claim if fails problem {
+    is_excused(problem) or (meant fails fault and fault == fault_of(problem))
+  }
+
   operation = match operator {
     :elementwise(each_pair) => each_pair
     :product if left.matrix.is_scalar() or right.matrix.is_scalar() => :multiply
@@ -38,21 +49,44 @@ pub fn apply(operator: Operator, left: Value, right: Value, edit budget: Budget)
 }
 
 pub fn negated(matrix: Matrix) -> Matrix {
+  claim grid_of(result) == grid_of(matrix).negated() by {
+    equal_cells(result, grid_of(matrix).negated())
+  }
+
   Matrix.filled_by(matrix.shape(), (row, column) => matrix.at(row, column).neg())
 }
 
 fn elementwise(operation: Operation, left: Value, right: Value, edit budget: Budget) -> Matrix {
+  spec meant = paired(operation, left.piece(), right.piece())
+
+  claim if succeeds { meant returns grid and grid_of(result) == grid }
+  claim if fails problem {
+    is_excused(problem) or (meant fails fault and fault == fault_of(problem))
+  }
+
   shape = if left.matrix.is_scalar() { right.matrix.shape() } else { left.matrix.shape() }
   if not right.matrix.is_scalar() and right.matrix.shape() != shape {
     fail Problem.operands_disagree(left.block(), right.block())
   }
 
   budget.spend(shape.rows)
-  Matrix.filled_by(shape, (row, column) => {
+  answers = Matrix.filled_by(shape, (row, column) => {
     first = operand_at(left.matrix, row, column)
     second = operand_at(right.matrix, row, column)
     calculate(operation, first, second, edit budget)
   })
+
+  prove every row in 0..shape.rows {
+    every column in 0..shape.columns {
+      first = grid_of(left.matrix).operand(row, column)
+      second = grid_of(right.matrix).operand(row, column)
+      is_defined(operation, first, second)
+        and answers.rows[row][column].exact() == calculated(operation, first, second)
+    }
+  }
+
+  proof equal_cells(answers, paired(operation, left.piece(), right.piece()))
+  answers
 }
 
 // A 1x1 operand goes with every element of the other.
@@ -63,6 +97,13 @@ fn operand_at(matrix: Matrix, row: Size, column: Size) -> read Number {
 }
 
 fn matrix_product(left: Value, right: Value, edit budget: Budget) -> Matrix {
+  spec meant = multiplied(left.piece(), right.piece(), old budget.limits.max_elements)
+
+  claim if succeeds { meant returns grid and grid_of(result) == grid }
+  claim if fails problem {
+    is_excused(problem) or (meant fails fault and fault == fault_of(problem))
+  }
+
   if left.matrix.width != right.matrix.rows.size {
     fail Problem.operands_disagree(left.block(), right.block())
   }
@@ -72,19 +113,58 @@ fn matrix_product(left: Value, right: Value, edit budget: Budget) -> Matrix {
   budget.check_shape(shape)
   budget.spend(i128(shape.rows) * (shape.columns + 1))
 
-  Matrix.filled_by(shape, (row, column) => {
-    var total = Number.from_int(0)
-    for index in 0..left.matrix.width {
-      factor = left.matrix.at(row, index)
-      term = calculate(:multiply, factor, right.matrix.at(index, column), edit budget)
-      total = calculate(:add, total, term, edit budget)
+  product = Matrix.filled_by(
+    shape,
+    (row, column) => dot_product(left.matrix, right.matrix, row, column, edit budget),
+  )
+  prove every row in 0..shape.rows {
+    every column in 0..shape.columns {
+      product.rows[row][column].exact()
+        == dot(grid_of(left.matrix), grid_of(right.matrix), row, column, left.matrix.width)
     }
+  }
 
-    total
-  })
+  proof equal_cells(product, multiplied(left.piece(), right.piece(), budget.limits.max_elements))
+  product
+}
+
+fn dot_product(
+  left: Matrix,
+  right: Matrix,
+  row: Size,
+  column: Size,
+  edit budget: Budget,
+) -> Number {
+  require row < left.rows.size, column < right.width, left.width == right.rows.size
+  claim if succeeds {
+    result.exact() == dot(grid_of(left), grid_of(right), row, column, left.width)
+  }
+
+  claim if fails problem { is_excused(problem) }
+
+  var total = Number.from_int(0)
+  for index in 0..left.width {
+    invariant total.exact() == dot(grid_of(left), grid_of(right), row, column, index)
+
+    term = calculate(:multiply, left.at(row, index), right.at(index, column), edit budget)
+    total = calculate(:add, total, term, edit budget)
+  }
+
+  total
 }
 
 fn calculate(operation: Operation, left: Number, right: Number, edit budget: Budget) -> Number {
+  spec has_value = is_defined(operation, left.exact(), right.exact())
+
+  claim if succeeds {
+    has_value and result.exact() == calculated(operation, left.exact(), right.exact())
+  }
+
+  claim if succeeds { result.bit_length() <= budget.limits.max_number_bits }
+  claim if fails problem {
+    is_excused(problem) or (not has_value and fault_of(problem) is :undefined)
+  }
+
   answer = match operation {
     :add => left.add(right)
     :subtract => left.sub(right)

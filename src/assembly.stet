@@ -1,11 +1,14 @@
 // Joins a run of blocks into one rectangle, or finds the two that disagree.
 
 import ./errors { Block, ParseError, Problem, Span, refusal }
+import ./grid { Piece, grid_of }
 import ./matrix { Direction, Matrix, edge, fits, is_nothing, join }
 import ./number { Number }
 
 // A part of the text, and what it comes to.
 pub data Value { span: Span, matrix: Matrix }
+
+pub spec fn Value.piece(self) -> Piece { Piece { span: @span, grid: grid_of(@matrix) } }
 
 pub fn Value.block(self) -> Block { Block { span: @span, shape: @matrix.shape() } }
 

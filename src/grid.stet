@@ -1,0 +1,198 @@
+// What each operator means on whole matrices, for claims to compare the code with. None of it runs.
+
+import ./arithmetic { Operation, Operator }
+import ./budget { is_within }
+import ./errors { Block, Problem, Span }
+import ./matrix { Direction, Matrix, Shape }
+import ./number { is_library_gcd_right }
+import ./ratio { Ratio, whole }
+
+pub spec data Grid { shape: Shape, rows: List<List<Ratio>> }
+
+// A part of the text, and what it means.
+pub spec data Piece { span: Span, grid: Grid }
+
+// Why a literal has no meaning.
+pub spec type Fault =
+  | blocks_disagree(Direction, Block, Block)
+  | operands_disagree(Block, Block)
+  | not_a_scalar(Block)
+  | unknown_name
+  // A division by zero, a fractional exponent or a step of 0.
+  | undefined
+  | too_large
+  | malformed
+
+pub spec fn fault_of(problem: Problem) -> Fault {
+  match problem {
+    :blocks_disagree(direction, first, second) => :blocks_disagree(direction, first, second)
+    :operands_disagree(left, right) => :operands_disagree(left, right)
+    :not_a_scalar(block) => :not_a_scalar(block)
+    :unknown_name(_) => :unknown_name
+    :division_by_zero | :fractional_exponent | :zero_step => :undefined
+    :range_too_long(_, _) | :too_many_elements(_, _) => :too_large
+    else => :malformed
+  }
+}
+
+// The refusals that a literal may get even though it has a meaning.
+pub spec fn is_excused(problem: Problem) -> Bool {
+  problem is :number_too_long(_) | :too_much_work(_)
+    or (problem is :fractional_exponent and not is_library_gcd_right())
+}
+
+pub spec fn grid_of(matrix: Matrix) -> Grid {
+  opaque
+
+  claim result.shape == Shape { rows: matrix.rows.size, columns: matrix.width }
+  claim every row in 0..matrix.rows.size {
+    every column in 0..matrix.width { result.at(row, column) == matrix.rows[row][column].exact() }
+  }
+
+  filled(
+    Shape { rows: matrix.rows.size, columns: matrix.width },
+    (row, column) => cell_of(matrix, row, column),
+  )
+}
+
+spec fn cell_of(matrix: Matrix, row: Int, column: Int) -> Ratio {
+  if 0 <= row < matrix.rows.size and 0 <= column < matrix.width {
+    matrix.rows[row][column].exact()
+  } else {
+    whole(0)
+  }
+}
+
+pub spec fn filled(shape: Shape, cell: fn(Int, Int) -> Ratio) -> Grid {
+  claim result.shape == shape and result.is_rectangle()
+  claim every row in 0..shape.rows {
+    every column in 0..shape.columns { result.at(row, column) == cell(row, column) }
+  }
+
+  columns = range_list(0, shape.columns)
+  Grid {
+    shape,
+    rows: range_list(0, shape.rows).map(row => columns.map(column => cell(row, column))),
+  }
+}
+
+pub spec fn Grid.is_rectangle(self) -> Bool {
+  @rows.size == @shape.rows and every row in @rows { row.size == @shape.columns }
+}
+
+pub spec fn Grid.at(self, row: Int, column: Int) -> Ratio {
+  if 0 <= row < @rows.size and 0 <= column < @rows[row].size {
+    @rows[row][column]
+  } else {
+    whole(0)
+  }
+}
+
+pub proof fn equal_cells(matrix: Matrix, grid: Grid) {
+  require grid.is_rectangle(), grid.shape == Shape { rows: matrix.rows.size, columns: matrix.width }
+  require every row in 0..matrix.rows.size {
+    every column in 0..matrix.width { matrix.rows[row][column].exact() == grid.at(row, column) }
+  }
+
+  claim grid_of(matrix) == grid
+
+  unfold grid_of(matrix)
+  prove every row in 0..matrix.rows.size { grid_of(matrix).rows[row] == grid.rows[row] }
+}
+
+pub spec fn Grid.is_single(self) -> Bool { @shape.rows == 1 and @shape.columns == 1 }
+
+pub spec fn Piece.block(self) -> Block { Block { span: @span, shape: @grid.shape } }
+
+pub spec fn Piece.scalar(self) -> Ratio fails Fault {
+  if @grid.is_single() { @grid.at(0, 0) } else { fail :not_a_scalar(@block()) }
+}
+
+pub spec fn Grid.negated(self) -> Grid {
+  filled(@shape, (row, column) => @at(row, column).negated())
+}
+
+pub spec fn applied(operator: Operator, left: Piece, right: Piece, max_elements: Size) -> Grid
+    fails Fault {
+  opaque
+
+  match operator {
+    :elementwise(operation) => paired(operation, left, right)
+    :product if left.grid.is_single() or right.grid.is_single() => paired(:multiply, left, right)
+    :product => multiplied(left, right, max_elements)
+    :quotient => {
+      _ = right.scalar()
+      paired(:divide, left, right)
+    }
+    :power => {
+      _ = left.scalar()
+      _ = right.scalar()
+      paired(:raise, left, right)
+    }
+  }
+}
+
+// Works on each pair of elements. A single number goes with every element of the other side.
+pub spec fn paired(operation: Operation, left: Piece, right: Piece) -> Grid fails Fault {
+  if not (left.grid.shape == right.grid.shape or left.grid.is_single() or right.grid.is_single()) {
+    fail :operands_disagree(left.block(), right.block())
+  }
+
+  shape = if left.grid.is_single() { right.grid.shape } else { left.grid.shape }
+  all_defined = every row in 0..shape.rows {
+    every column in 0..shape.columns {
+      is_defined(operation, left.grid.operand(row, column), right.grid.operand(row, column))
+    }
+  }
+
+  if not all_defined { fail :undefined }
+  filled(
+    shape,
+    (row, column) => calculated(
+      operation,
+      left.grid.operand(row, column),
+      right.grid.operand(row, column),
+    ),
+  )
+}
+
+pub spec fn Grid.operand(self, row: Int, column: Int) -> Ratio {
+  if @is_single() { @at(0, 0) } else { @at(row, column) }
+}
+
+pub spec fn is_defined(operation: Operation, left: Ratio, right: Ratio) -> Bool {
+  match operation {
+    :add | :subtract | :multiply => true
+    :divide => right.top != 0
+    :raise => right.bottom == 1 and not (left.top == 0 and right.top < 0)
+  }
+}
+
+pub spec fn calculated(operation: Operation, left: Ratio, right: Ratio) -> Ratio {
+  opaque
+
+  match operation {
+    :add => left.plus(right)
+    :subtract => left.minus(right)
+    :multiply => left.times(right)
+    :divide => left.over(right)
+    :raise => left.to_the(right.top)
+  }
+}
+
+// The matrix product.
+pub spec fn multiplied(left: Piece, right: Piece, max_elements: Size) -> Grid fails Fault {
+  terms = left.grid.shape.columns
+  if terms != right.grid.shape.rows { fail :operands_disagree(left.block(), right.block()) }
+
+  shape = Shape { rows: left.grid.shape.rows, columns: right.grid.shape.columns }
+  if not is_within(shape, max_elements) { fail :too_large }
+  filled(shape, (row, column) => dot(left.grid, right.grid, row, column, terms))
+}
+
+// The sum of the first `terms` products of a row of `left` and a column of `right`.
+pub spec fn dot(left: Grid, right: Grid, row: Int, column: Int, terms: Int) -> Ratio {
+  if terms <= 0 { return whole(0) }
+  dot(left, right, row, column, terms - 1)
+    .plus(left.at(row, terms - 1).times(right.at(terms - 1, column)))
+}
