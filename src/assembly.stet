@@ -1,7 +1,9 @@
 // Joins a run of blocks into one rectangle, or finds the two that disagree.
 
 import ./errors { Block, ParseError, Problem, Span, refusal }
-import ./grid { Piece, grid_of }
+import ./grid {
+  Piece, equal_cells, fault_of, first_misfit_decides, glued, grid_of, joined, last_block,
+}
 import ./matrix { Direction, Matrix, edge, fits, is_nothing, join }
 import ./number { Number }
 
@@ -18,6 +20,7 @@ pub fn Value.scalar(self) -> Number fails Problem {
 
 pub fn assemble(take values: List<Value>, direction: Direction) -> Matrix fails ParseError {
   spec given = old values
+  spec pieces = given.map(value => value.piece())
 
   claim succeeds == all_fit(given, direction)
 
@@ -33,7 +36,16 @@ pub fn assemble(take values: List<Value>, direction: Direction) -> Matrix fails 
   // Nothing is padded, dropped or reordered.
   claim if succeeds { is_joined(result, given, direction) }
 
+  claim if succeeds {
+    joined(direction, pieces, pieces.size) returns grid and grid_of(result) == grid
+  }
+
+  claim if fails ParseError { problem, .. } {
+    joined(direction, pieces, pieces.size) fails fault and fault == fault_of(problem)
+  }
+
   var whole = Matrix.empty(), previous: Block? = none
+  proof equal_cells(whole, joined(direction, pieces, 0))
   for index, value in take values {
     // The blocks so far all fit, and `whole` holds just their elements.
     invariant all_fit(given[..index], direction)
@@ -47,14 +59,27 @@ pub fn assemble(take values: List<Value>, direction: Direction) -> Matrix fails 
       is_nothing(whole.shape()) and every done in given[..index] { is_nothing(done.matrix.shape()) }
     }
 
+    invariant previous == last_block(pieces, index)
+    invariant joined(direction, pieces, index) returns grid and grid_of(whole) == grid
+
+    prove pieces[index] == value.piece()
     block = value.block()
     if is_nothing(block.shape) { continue }
     if previous is some(neighbor)
         and edge(neighbor.shape, direction) != edge(block.shape, direction) {
+      proof first_misfit_decides(direction, pieces, index + 1)
       fail refusal(block.span, :blocks_disagree(direction, neighbor, block))
     }
 
+    spec before = whole
+    spec added = value.matrix
     join(edit whole, take value.matrix, direction)
+    proof if previous is none {
+      prove whole == added
+    } else {
+      joining_glues(direction, before, added, whole)
+    }
+
     previous = block
   }
 
@@ -80,4 +105,19 @@ spec fn is_joined(whole: Matrix, values: [Value], direction: Direction) -> Bool 
 // A 0x0 block has no rows, and adds nothing to those of its neighbors.
 spec fn row_of(matrix: Matrix, index: Int) -> [Number] {
   if 0 <= index < matrix.rows.size { matrix.rows[index] } else { [] }
+}
+
+proof fn joining_glues(direction: Direction, first: Matrix, second: Matrix, whole: Matrix) {
+  require if direction is :below {
+    whole.width == first.width == second.width and whole.rows == first.rows + second.rows
+  } else {
+    whole.width == first.width + second.width
+      and whole.rows.size == first.rows.size == second.rows.size
+      and every index, row in whole.rows { row == first.rows[index] + second.rows[index] }
+  }
+
+  claim glued(direction, grid_of(first), grid_of(second)) returns grid and grid_of(whole) == grid
+
+  unfold glued(direction, grid_of(first), grid_of(second))
+  equal_cells(whole, glued(direction, grid_of(first), grid_of(second)))
 }

@@ -3,7 +3,7 @@
 import ./arithmetic { Operation, Operator }
 import ./budget { is_within }
 import ./errors { Block, Problem, Span }
-import ./matrix { Direction, Matrix, Shape }
+import ./matrix { Direction, Matrix, Shape, fits, is_nothing }
 import ./number { is_library_gcd_right }
 import ./ratio { Ratio, whole }
 
@@ -195,4 +195,70 @@ pub spec fn dot(left: Grid, right: Grid, row: Int, column: Int, terms: Int) -> R
   if terms <= 0 { return whole(0) }
   dot(left, right, row, column, terms - 1)
     .plus(left.at(row, terms - 1).times(right.at(terms - 1, column)))
+}
+
+// Joins the first `count` pieces.
+pub spec fn joined(direction: Direction, pieces: [Piece], count: Int) -> Grid fails Fault {
+  decreases count
+
+  if not (0 < count <= pieces.size) {
+    return Grid { shape: Shape { rows: 0, columns: 0 }, rows: [] }
+  }
+
+  so_far = joined(direction, pieces, count - 1)
+  piece = pieces[count - 1]
+  if is_nothing(piece.grid.shape) { return so_far }
+
+  neighbor = last_block(pieces, count - 1) else return piece.grid
+  if not fits(neighbor.shape, piece.grid.shape, direction) {
+    fail :blocks_disagree(direction, neighbor, piece.block())
+  }
+
+  glued(direction, so_far, piece.grid)
+}
+
+// The last of the first `count` pieces that isn't 0x0.
+pub spec fn last_block(pieces: [Piece], count: Int) -> Block? {
+  if not (0 < count <= pieces.size) { return none }
+  piece = pieces[count - 1]
+  if is_nothing(piece.grid.shape) { last_block(pieces, count - 1) } else { piece.block() }
+}
+
+pub spec fn glued(direction: Direction, first: Grid, second: Grid) -> Grid fails Fault {
+  opaque
+
+  height = first.shape.rows
+  width = first.shape.columns
+  match direction {
+    :beside => filled(
+      Shape { rows: height, columns: size_of(width + second.shape.columns) },
+      (row, column) => if column < width {
+        first.at(row, column)
+      } else {
+        second.at(row, column - width)
+      },
+    )
+    :below => filled(
+      Shape { rows: size_of(height + second.shape.rows), columns: width },
+      (row, column) => if row < height {
+        first.at(row, column)
+      } else {
+        second.at(row - height, column)
+      },
+    )
+  }
+}
+
+spec fn size_of(count: Int) -> Size fails Fault {
+  if 0 <= count <= 1 << 56 { count } else { fail :too_large }
+}
+
+pub proof fn first_misfit_decides(direction: Direction, pieces: [Piece], count: Int) {
+  decreases pieces.size - count
+  require 0 <= count <= pieces.size
+  claim if joined(direction, pieces, count) fails fault {
+    joined(direction, pieces, pieces.size) fails fault
+  }
+
+  if count < pieces.size { first_misfit_decides(direction, pieces, count + 1) }
 }
