@@ -7,14 +7,29 @@ import ./assembly { Value, assemble }
 import ./budget { Budget, is_within, work_for }
 import ./decimals { read_decimal }
 import ./errors { ParseError, Problem, refusal }
+import ./grid { equal_cells, fault_of, grid_of, is_excused, single, stepped }
 import ./matrix { Matrix }
+import ./meaning {
+  Scope, acted_on, after_links, first_bad_block_decides, first_bad_link_decides, form_meaning,
+  meaning, meanings,
+}
 import ./number { Number }
 import ./parser { Action, Expression, Form }
 import ./range { Range }
 
 pub data Evaluator { names: read Map<Text, Matrix>, budget: Budget }
 
+pub spec fn Evaluator.scope(self) -> Scope {
+  Scope { names: @names, max_elements: @budget.limits.max_elements }
+}
+
 pub fn Evaluator.evaluate(edit self, expression: Expression) -> Value fails ParseError {
+  spec meant = meaning(expression, (old self).scope())
+
+  claim if succeeds { meant returns piece and result.piece() == piece }
+  claim if fails ParseError { problem, .. } { is_excused(problem) or meant fails fault_of(problem) }
+
+  claim identical(@scope(), (old self).scope())
   claim @budget.limits == old @budget.limits
   claim if succeeds {
     is_within(result.matrix.shape(), @budget.limits.max_elements)
@@ -32,11 +47,19 @@ pub fn Evaluator.evaluate(edit self, expression: Expression) -> Value fails Pars
 }
 
 fn Evaluator.evaluate_form(edit self, form: Form) -> Matrix fails ParseError | Problem {
+  spec meant = form_meaning(form, (old self).scope())
+
+  claim if succeeds { meant returns grid and grid_of(result) == grid }
+  claim if fails ParseError { problem, .. } { is_excused(problem) or meant fails fault_of(problem) }
+  claim if fails Problem(problem) { is_excused(problem) or meant fails fault_of(problem) }
+  claim identical(@scope(), (old self).scope())
+
   match form {
     :number(spelling) => {
       max_bits = @budget.limits.max_number_bits
       number = read_decimal(spelling, max_bits) else fail Problem.number_too_long(max_bits)
       @budget.spend(work_for(number))
+      proof equal_cells(Matrix.from_number(number), single(number.exact()))
       Matrix.from_number(number)
     }
     :name(name) => @budget.pay_for(@names.get(name) else fail Problem.unknown_name(name))
@@ -48,12 +71,18 @@ fn Evaluator.evaluate_form(edit self, form: Form) -> Matrix fails ParseError | P
       first = @evaluate(start).scalar()
       stride = if step is some(written) { @evaluate(written).scalar() } else { Number.from_int(1) }
       last = @evaluate(stop).scalar()
-      @expand(Range.new(first, stride, last) else fail Problem.zero_step)
+      @expand(first, stride, last)
     }
-    :joined(direction, blocks) => assemble(blocks.map(block => @evaluate(block)), direction)
+    :joined(direction, blocks) => assemble(@evaluate_each(blocks), direction)
     :chain(first, links) => {
       var value = @evaluate(first)
-      for link in links {
+      spec scope = @scope()
+      spec start = value.piece()
+      for index, link in links {
+        invariant identical(@scope(), scope)
+        invariant after_links(start, links, index, scope) returns piece and value.piece() == piece
+
+        proof first_bad_link_decides(start, links, index + 1, scope)
         matrix = @act_on(value, link.action) catch Problem(problem) {
           fail refusal(link.span, problem)
         }
@@ -66,9 +95,47 @@ fn Evaluator.evaluate_form(edit self, form: Form) -> Matrix fails ParseError | P
   }
 }
 
+fn Evaluator.evaluate_each(edit self, blocks: [Expression]) -> List<Value> fails ParseError {
+  spec scope = (old self).scope()
+  spec meant = meanings(blocks, blocks.size, scope)
+
+  claim if succeeds {
+    meant returns pieces
+      and result.map(value => value.piece()) == pieces
+      and result.size == blocks.size
+  }
+
+  claim if fails ParseError { problem, .. } { is_excused(problem) or meant fails fault_of(problem) }
+  claim identical(@scope(), scope)
+
+  var values = List<Value>()
+  values.reserve(blocks.size)
+  for index, block in blocks {
+    invariant identical(@scope(), scope)
+    invariant meanings(blocks, index, scope) returns pieces
+      and values.map(value => value.piece()) == pieces
+
+    proof first_bad_block_decides(blocks, index + 1, scope)
+    values.push(@evaluate(block))
+  }
+
+  values
+}
+
 fn Evaluator.act_on(edit self, value: Value, action: Action) -> Matrix fails ParseError | Problem {
+  spec meant = acted_on(value.piece(), action, (old self).scope())
+
+  claim if succeeds { meant returns grid and grid_of(result) == grid }
+  claim if fails ParseError { problem, .. } { is_excused(problem) or meant fails fault_of(problem) }
+  claim if fails Problem(problem) { is_excused(problem) or meant fails fault_of(problem) }
+  claim identical(@scope(), (old self).scope())
+
   match action {
-    :transpose => @budget.pay_for(value.matrix.transposed())
+    :transpose => {
+      turned = value.matrix.transposed()
+      proof equal_cells(turned, grid_of(value.matrix).transposed())
+      @budget.pay_for(turned)
+    }
     :apply(operator, operand) => {
       right = @evaluate(operand)
       apply(operator, value, right, edit @budget)
@@ -76,11 +143,19 @@ fn Evaluator.act_on(edit self, value: Value, action: Action) -> Matrix fails Par
   }
 }
 
-fn Evaluator.expand(edit self, range: Range) -> Matrix fails Problem {
+fn Evaluator.expand(edit self, start: Number, step: Number, stop: Number) -> Matrix fails Problem {
+  spec meant = stepped(start.exact(), step.exact(), stop.exact(), old @budget.limits.max_elements)
+
+  claim if succeeds { meant returns grid and grid_of(result) == grid }
+  claim if fails problem { is_excused(problem) or meant fails fault_of(problem) }
+
+  range = Range.new(start, step, stop) else fail :zero_step
   count = @budget.check_range(range)
   @budget.spend(i128(count) * max(work_for(range.start), work_for(range.step)))
 
   numbers = range.expand()
   for number in numbers { @budget.check_number(number) }
-  Matrix.from_row(numbers)
+  row = Matrix.from_row(numbers)
+  proof equal_cells(row, meant)
+  row
 }

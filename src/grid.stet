@@ -5,7 +5,7 @@ import ./budget { is_within }
 import ./errors { Block, Problem, Span }
 import ./matrix { Direction, Matrix, Shape, fits, is_nothing }
 import ./number { is_library_gcd_right }
-import ./ratio { Ratio, whole }
+import ./ratio { Ratio, step_count, whole }
 
 pub spec data Grid { shape: Shape, rows: List<List<Ratio>> }
 
@@ -110,6 +110,21 @@ pub spec fn Piece.scalar(self) -> Ratio fails Fault {
 
 pub spec fn Grid.negated(self) -> Grid {
   filled(@shape, (row, column) => @at(row, column).negated())
+}
+
+pub spec fn Grid.transposed(self) -> Grid {
+  filled(Shape { rows: @shape.columns, columns: @shape.rows }, (row, column) => @at(column, row))
+}
+
+pub spec fn single(value: Ratio) -> Grid { filled(Shape { rows: 1, columns: 1 }, (_, _) => value) }
+
+pub spec fn stepped(start: Ratio, step: Ratio, stop: Ratio, max_elements: Size) -> Grid
+    fails Fault {
+  if step.top == 0 { fail :undefined }
+
+  count = step_count(start, step, stop)
+  if count > max_elements { fail :too_large }
+  filled(Shape { rows: 1, columns: count }, (_, index) => start.plus(whole(index).times(step)))
 }
 
 pub spec fn applied(operator: Operator, left: Piece, right: Piece, max_elements: Size) -> Grid

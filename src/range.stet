@@ -2,6 +2,10 @@
 
 import big { Integer }
 import ./number { Number, lowest_terms }
+import ./ratio {
+  equal_fractions, reducing_first_changes_nothing, reducing_keeps_floor, reducing_keeps_sign,
+  step_count, whole,
+}
 
 // The numbers start, start + step, start + 2*step and so on, for as long as they don't pass stop.
 pub type Range {
@@ -15,7 +19,15 @@ pub type Range {
 // Returns none if the step is 0, since such a range has no count.
 pub fn Range.new(start: Number, step: Number, stop: Number) -> Range? {
   claim (result is none) == (step.top() == 0)
-  claim if result is some(range) { range.start == start and range.step == step }
+  claim (result is none) == (step.exact().top == 0)
+  claim if result is some(range) {
+    range.start == start and range.step == step and range.stop == stop
+  }
+
+  claim if result is some(range) {
+    range.count.value() == step_count(start.exact(), step.exact(), stop.exact())
+  }
+
   claim if result is some(range) {
     every steps: Int {
       if steps >= 0 {
@@ -23,6 +35,8 @@ pub fn Range.new(start: Number, step: Number, stop: Number) -> Range? {
       }
     }
   }
+
+  proof reducing_keeps_sign(step.top(), step.bottom())
 
   // (stop - start) / step, with the denominators multiplied out.
   distance = stop.numerator.mul(start.denominator).sub(start.numerator.mul(stop.denominator))
@@ -36,6 +50,18 @@ pub fn Range.new(start: Number, step: Number, stop: Number) -> Range? {
     (steps <= whole_steps.value()) == stays_within(start, step, stop, steps)
   } by {
     quotient_is_last_step(start, step, stop, whole_steps.value(), division.remainder.value(), steps)
+  }
+
+  prove count.value() == step_count(start.exact(), step.exact(), stop.exact()) by {
+    bottom = stop.bottom() * start.bottom()
+    reducing_first_changes_nothing(stop.top(), stop.bottom(), start.top(), start.bottom())
+    reducing_first_changes_nothing(distance.value(), bottom, step.top(), step.bottom())
+    reducing_keeps_floor(
+      distance.value() * step.bottom(),
+      bottom * step.top(),
+      whole_steps.value(),
+      division.remainder.value(),
+    )
   }
 
   Range { start, step, stop, count }
@@ -78,6 +104,24 @@ pub fn Range.expand(self) -> List<Number> {
   claim result.size == @count.value()
   claim every index, number in result {
     number.is_ratio(top_after(@start, @step, index), @start.bottom() * @step.bottom())
+  }
+
+  claim every index, number in result {
+    number.exact() == @start.exact().plus(whole(index).times(@step.exact()))
+  } by {
+    reducing_first_changes_nothing(index, 1, @step.top(), @step.bottom())
+    reducing_first_changes_nothing(
+      @start.top(),
+      @start.bottom(),
+      index * @step.top(),
+      @step.bottom(),
+    )
+    equal_fractions(
+      number.top(),
+      number.bottom(),
+      top_after(@start, @step, index),
+      @start.bottom() * @step.bottom(),
+    )
   }
 
   size = @count.to_int() else panic("the count was checked against a limit")

@@ -53,3 +53,9 @@ pub spec fn Ratio.to_the(self, exponent: Int) -> Ratio {
   raised = reduced(power(@top, exponent.abs()), power(@bottom, exponent.abs()))
   if exponent < 0 { whole(1).over(raised) } else { raised }
 }
+
+// How many of start, start + step and so on don't pass `stop`.
+pub spec fn step_count(start: Ratio, step: Ratio, stop: Ratio) -> Int {
+  steps = stop.minus(start).over(step)
+  max(steps.top.floor_div(steps.bottom) + 1, 0)
+}

@@ -165,3 +165,14 @@ pub proof fn power_of_zero(base: Ratio, exponent: Int) {
 
   reducing_keeps_sign(power(base.top, exponent), power(base.bottom, exponent))
 }
+
+pub proof fn reducing_keeps_floor(top: Int, bottom: Int, quotient: Int, remainder: Int) {
+  require quotient * bottom + remainder == top, 0 <= remainder < bottom or bottom < remainder <= 0
+
+  spec value = reduced(top, bottom)
+  claim value.top.floor_div(value.bottom) == quotient
+
+  rest = value.top - quotient * value.bottom
+  prove rest * common_factor(top, bottom) == remainder
+  prove 0 <= rest < value.bottom
+}

@@ -1,0 +1,77 @@
+// What a tree means, for the evaluator's claims. None of it runs.
+
+import ./budget { is_within }
+import ./decimals { decimal_value }
+import ./grid { Fault, Grid, Piece, applied, grid_of, joined, single, stepped }
+import ./matrix { Matrix }
+import ./parser { Action, Expression, Form, Link }
+import ./ratio { whole }
+
+pub spec data Scope { names: Map<Text, Matrix>, max_elements: Size }
+
+pub spec fn meaning(expression: Expression, scope: Scope) -> Piece fails Fault {
+  grid = form_meaning(expression.form, scope)
+  if not is_within(grid.shape, scope.max_elements) { fail :too_large }
+  Piece { span: expression.span, grid }
+}
+
+pub spec fn form_meaning(form: Form, scope: Scope) -> Grid fails Fault {
+  match form {
+    :number(spelling) => single(decimal_value(spelling))
+    :name(name) => grid_of(scope.names.get(name) else fail :unknown_name)
+    :negated(operand) => meaning(operand, scope).grid.negated()
+    :range(start, step, stop) => stepped(
+      meaning(start, scope).scalar(),
+      if step is some(written) { meaning(written, scope).scalar() } else { whole(1) },
+      meaning(stop, scope).scalar(),
+      scope.max_elements,
+    )
+    :joined(direction, blocks) =>
+      joined(direction, meanings(blocks, blocks.size, scope), blocks.size)
+    :chain(first, links) => after_links(meaning(first, scope), links, links.size, scope).grid
+  }
+}
+
+// The meanings of the first `count` blocks.
+pub spec fn meanings(blocks: [Expression], count: Int, scope: Scope) -> List<Piece> fails Fault {
+  if not (0 < count <= blocks.size) { return [] }
+  meanings(blocks, count - 1, scope) + [meaning(blocks[count - 1], scope)]
+}
+
+pub spec fn after_links(first: Piece, links: [Link], count: Int, scope: Scope) -> Piece
+    fails Fault {
+  if not (0 < count <= links.size) { return first }
+
+  link = links[count - 1]
+  Piece {
+    span: link.span,
+    grid: acted_on(after_links(first, links, count - 1, scope), link.action, scope),
+  }
+}
+
+pub spec fn acted_on(left: Piece, action: Action, scope: Scope) -> Grid fails Fault {
+  match action {
+    :transpose => left.grid.transposed()
+    :apply(operator, right) => applied(operator, left, meaning(right, scope), scope.max_elements)
+  }
+}
+
+pub proof fn first_bad_block_decides(blocks: [Expression], count: Int, scope: Scope) {
+  decreases blocks.size - count
+  require 0 <= count <= blocks.size
+  claim if meanings(blocks, count, scope) fails fault {
+    meanings(blocks, blocks.size, scope) fails fault
+  }
+
+  if count < blocks.size { first_bad_block_decides(blocks, count + 1, scope) }
+}
+
+pub proof fn first_bad_link_decides(first: Piece, links: [Link], count: Int, scope: Scope) {
+  decreases links.size - count
+  require 0 <= count <= links.size
+  claim if after_links(first, links, count, scope) fails fault {
+    after_links(first, links, links.size, scope) fails fault
+  }
+
+  if count < links.size { first_bad_link_decides(first, links, count + 1, scope) }
+}
