@@ -8,7 +8,10 @@ must only panic explicitly
 import ./src/budget { Budget, is_within }
 import ./src/errors
 import ./src/evaluator { Evaluator }
+import ./src/grid { fault_of, grid_of, is_excused }
+import ./src/lexer { tokenize }
 import ./src/matrix
+import ./src/meaning { Scope, literal_meaning }
 import ./src/number
 import ./src/parser { parse_tree }
 import ./src/range { Range }
@@ -28,6 +31,24 @@ pub type Span = errors.Span
 // Returns the matrix that `text` stands for. The text can refer to the matrices in `names`.
 pub fn parse(text: Str, names: Map<Text, Matrix> = Map(), limits: Limits = Limits {}) -> Matrix
     fails ParseError {
+  spec scope = Scope { names, max_elements: limits.max_elements }
+
+  // The result is just what the text means, by the spacing rule, the grammar and exact arithmetic.
+  claim if succeeds {
+    tokenize(text) returns tokens
+      and literal_meaning(text, tokens, scope) returns grid
+      and grid_of(result) == grid
+  }
+
+  // A refusal gives the first reason why the text has no meaning, with the blocks that were typed.
+  // Only the limits on bits, work and nesting can refuse one that has a meaning, or a fault in the
+  // library's gcd.
+  claim if fails ParseError { problem, .. } and not is_excused(problem) {
+    if tokenize(text) returns tokens {
+      literal_meaning(text, tokens, scope) fails fault_of(problem)
+    }
+  }
+
   claim terminates
   claim if succeeds { is_within(result.shape(), limits.max_elements) }
 

@@ -81,4 +81,13 @@ pub Problem is Shown {
   }
 }
 
+// Whether the problem is that the text isn't in the notation.
+pub spec fn is_syntax(problem: Problem) -> Bool {
+  problem is :unexpected_character
+    | :text_after_continuation
+    | :expected(_)
+    | :unclosed
+    | :too_many_colons
+}
+
 pub fn refusal(span: Span, take problem: Problem) -> ParseError { ParseError { problem, span } }

@@ -37,7 +37,7 @@ pub spec fn fault_of(problem: Problem) -> Fault {
 
 // The refusals that a literal may get even though it has a meaning.
 pub spec fn is_excused(problem: Problem) -> Bool {
-  problem is :number_too_long(_) | :too_much_work(_)
+  problem is :number_too_long(_) | :too_much_work(_) | :nested_too_deeply(_)
     or (problem is :fractional_exponent and not is_library_gcd_right())
 }
 

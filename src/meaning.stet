@@ -1,13 +1,18 @@
-// What a tree means, for the evaluator's claims. None of it runs.
+// What a literal means, for the claims of `parse` and the evaluator. None of it runs.
 
 import ./budget { is_within }
 import ./decimals { decimal_value }
 import ./grid { Fault, Grid, Piece, applied, grid_of, joined, single, stepped }
+import ./lexer { Token }
 import ./matrix { Matrix }
-import ./parser { Action, Expression, Form, Link }
+import ./parser { Action, Expression, Form, Link, tree_of }
 import ./ratio { whole }
 
 pub spec data Scope { names: Map<Text, Matrix>, max_elements: Size }
+
+pub spec fn literal_meaning(text: Str, tokens: [Token], scope: Scope) -> Grid fails Fault {
+  meaning(tree_of(text, tokens) else fail :malformed, scope).grid
+}
 
 pub spec fn meaning(expression: Expression, scope: Scope) -> Piece fails Fault {
   grid = form_meaning(expression.form, scope)

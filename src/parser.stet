@@ -1,10 +1,11 @@
 // Turns text into a tree, by recursive descent.
 
 import ./arithmetic { Operator }
-import ./errors { ParseError, Span, refusal }
+import ./errors { ParseError, Span, is_syntax, refusal }
+import ./grammar { Parsed }
 import ./lexer { Kind, Token, tokenize }
 import ./matrix { Direction }
-import ./spacing { resolve_spacing }
+import ./spacing { resolve_spacing, spaced }
 
 // How deep brackets and parentheses may nest. Each level takes room on the stack.
 pub const max_nesting = 64
@@ -49,9 +50,29 @@ table power_operator(kind: Kind) -> Operator? {
 
 // `rest` is the tokens that are still to be read, and `last` is where the one before them was.
 type Parser { text: Str, rest: [Token], last: Span }
-  claim every method { @rest.size <= old @rest.size }
+  claim every method { @rest.size <= old @rest.size and @text == old @text }
+
+// Whether the parser has just read `tree`, and stopped where the grammar does.
+spec fn Parser.has_read(self, tree: Expression, expected: Parsed?) -> Bool {
+  expected == Parsed { tree, rest: @rest } and @last.end == tree.span.end
+}
+
+// The tree that the spacing rule and the grammar give to `text`, if there's one.
+pub spec fn tree_of(text: Str, tokens: [Token]) -> Expression? {
+  parsed = try grammar.expression(text, spaced(tokens, tokens.size))
+  if grammar.first_kind(parsed.rest) is :end { parsed.tree } else { none }
+}
 
 pub fn parse_tree(text: Str) -> Expression fails ParseError {
+  claim if succeeds {
+    tokenize(text) returns tokens and tree_of(text, tokens) == result
+  }
+
+  claim if fails ParseError { problem, .. } {
+    problem is :nested_too_deeply(_)
+      or (is_syntax(problem) and if tokenize(text) returns tokens { tree_of(text, tokens) is none })
+  }
+
   tokens = resolve_spacing(tokenize(text))
   var parser = Parser { text, rest: tokens, last: Span { start: 0, end: 0, line: 1, column: 1 } }
   tree = parser.expression() catch TooDeep(_) {
@@ -64,6 +85,10 @@ pub fn parse_tree(text: Str) -> Expression fails ParseError {
 
 fn Parser.expression(edit self) -> Expression {
   max_depth max_nesting + 1
+  spec expected = grammar.expression(old @text, old @rest)
+
+  claim if succeeds { @has_read(result, expected) }
+  claim if fails ParseError { problem, .. } { expected is none and is_syntax(problem) }
   claim if succeeds { @rest.size < old @rest.size }
 
   first = @sum()
@@ -79,11 +104,18 @@ fn Parser.expression(edit self) -> Expression {
 }
 
 fn Parser.sum(edit self) -> Expression {
+  spec expected = grammar.chain(old @text, :sum, old @rest)
+
+  claim if succeeds { @has_read(result, expected) }
+  claim if fails ParseError { problem, .. } { expected is none and is_syntax(problem) }
   claim if succeeds { @rest.size < old @rest.size }
 
   first = @product()
   var links = List<Link>()
   while sum_operator(@next().kind) is some(operator) {
+    invariant expected == grammar.rest_of_chain(@text, :sum, first, links, @rest)
+    invariant @last.end == (links.last()?.span else first.span).end
+
     @advance()
     operand = @product()
     links.push(Link { span: @span_from(first.span), action: :apply(operator, operand) })
@@ -93,11 +125,18 @@ fn Parser.sum(edit self) -> Expression {
 }
 
 fn Parser.product(edit self) -> Expression {
+  spec expected = grammar.chain(old @text, :product, old @rest)
+
+  claim if succeeds { @has_read(result, expected) }
+  claim if fails ParseError { problem, .. } { expected is none and is_syntax(problem) }
   claim if succeeds { @rest.size < old @rest.size }
 
   first = @signed()
   var links = List<Link>()
   while product_operator(@next().kind) is some(operator) {
+    invariant expected == grammar.rest_of_chain(@text, :product, first, links, @rest)
+    invariant @last.end == (links.last()?.span else first.span).end
+
     @advance()
     operand = @signed()
     links.push(Link { span: @span_from(first.span), action: :apply(operator, operand) })
@@ -107,6 +146,10 @@ fn Parser.product(edit self) -> Expression {
 }
 
 fn Parser.signed(edit self) -> Expression {
+  spec expected = grammar.signed(old @text, false, old @rest)
+
+  claim if succeeds { @has_read(result, expected) }
+  claim if fails ParseError { problem, .. } { expected is none and is_syntax(problem) }
   claim if succeeds { @rest.size < old @rest.size }
 
   start = @next().span
@@ -117,18 +160,30 @@ fn Parser.signed(edit self) -> Expression {
 
 // Reads any number of signs, and returns whether they come to a minus.
 fn Parser.signs(edit self) -> Bool {
+  claim @rest == grammar.after_signs(old @rest) and result == grammar.has_odd_minuses(old @rest)
+
   var is_negative = false
   loop {
+    invariant grammar.after_signs(@rest) == grammar.after_signs(old @rest)
+    invariant grammar.has_odd_minuses(old @rest) == (is_negative != grammar.has_odd_minuses(@rest))
+
     if @eat(:minus) { is_negative = not is_negative } else if not @eat(:plus) { return is_negative }
   }
 }
 
 fn Parser.postfix(edit self) -> Expression {
+  spec expected = grammar.chain(old @text, :postfix, old @rest)
+
+  claim if succeeds { @has_read(result, expected) }
+  claim if fails ParseError { problem, .. } { expected is none and is_syntax(problem) }
   claim if succeeds { @rest.size < old @rest.size }
 
   first = @primary()
   var links = List<Link>()
   while @postfix_action() is some(action) {
+    invariant expected == grammar.rest_of_chain(@text, :postfix, first, links, @rest)
+    invariant @last.end == (links.last()?.span else first.span).end
+
     links.push(Link { span: @span_from(first.span), action })
   }
 
@@ -136,6 +191,23 @@ fn Parser.postfix(edit self) -> Expression {
 }
 
 fn Parser.postfix_action(edit self) -> Action? {
+  spec kind = grammar.first_kind(old @rest)
+  spec exponent = grammar.signed(old @text, true, (old @rest)[1..])
+
+  claim if succeeds {
+    match result {
+      none => kind is not :quote | :caret | :dot_caret and @rest == old @rest and @last == old @last
+      some(:transpose) =>
+        kind is :quote and @rest == (old @rest)[1..] and @last == (old @rest)[0].span
+      some(:apply(operator, right)) =>
+        power_operator(kind) == operator and @has_read(right, exponent)
+    }
+  }
+
+  claim if fails ParseError { problem, .. } {
+    kind is :caret | :dot_caret and exponent is none and is_syntax(problem)
+  }
+
   claim if succeeds and result is not none { @rest.size < old @rest.size }
 
   if @eat(:quote) { return :transpose }
@@ -146,6 +218,11 @@ fn Parser.postfix_action(edit self) -> Action? {
 
 // An exponent may have signs, which apply to just the value after them.
 fn Parser.exponent(edit self) -> Expression {
+  spec expected = grammar.signed(old @text, true, old @rest)
+
+  claim if succeeds { @has_read(result, expected) }
+  claim if fails ParseError { problem, .. } { expected is none and is_syntax(problem) }
+
   start = @next().span
   is_negative = @signs()
   operand = @primary()
@@ -153,6 +230,10 @@ fn Parser.exponent(edit self) -> Expression {
 }
 
 fn Parser.primary(edit self) -> Expression {
+  spec expected = grammar.primary(old @text, old @rest)
+
+  claim if succeeds { @has_read(result, expected) }
+  claim if fails ParseError { problem, .. } { expected is none and is_syntax(problem) }
   claim if succeeds { @rest.size < old @rest.size }
 
   start = @next().span
@@ -170,8 +251,15 @@ fn Parser.primary(edit self) -> Expression {
 
 // Reads what follows the opening bracket at `start`.
 fn Parser.brackets(edit self, start: Span) -> Expression {
+  spec expected = grammar.rest_of_brackets(old @text, start, [], old @rest)
+
+  claim if succeeds { @has_read(result, expected) }
+  claim if fails ParseError { problem, .. } { expected is none and is_syntax(problem) }
+
   var rows = List<Expression>()
   while not @eat(:close_bracket) {
+    invariant expected == grammar.rest_of_brackets(@text, start, rows, @rest)
+
     if @next().kind is :end { fail refusal(start, :unclosed) }
     if @eat(:semicolon) or @eat(:line_break) { continue }
     rows.push(@row())
@@ -181,11 +269,17 @@ fn Parser.brackets(edit self, start: Span) -> Expression {
 }
 
 fn Parser.row(edit self) -> Expression {
+  spec expected = grammar.row(old @text, old @rest)
+
+  claim if succeeds { @has_read(result, expected) }
+  claim if fails ParseError { problem, .. } { expected is none and is_syntax(problem) }
   claim if succeeds { @rest.size < old @rest.size }
 
   start = @next().span
   var blocks = List<Expression>()
   loop {
+    invariant expected == grammar.rest_of_row(@text, start, blocks, @rest)
+
     blocks.push(@expression())
     has_separator = @eat(:comma)
     if @next().kind is :semicolon | :line_break | :close_bracket | :end {
