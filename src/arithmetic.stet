@@ -85,7 +85,6 @@ fn elementwise(operation: Operation, left: Value, right: Value, edit budget: Bud
     }
   }
 
-  proof equal_cells(answers, paired(operation, left.piece(), right.piece()))
   answers
 }
 
@@ -124,7 +123,6 @@ fn matrix_product(left: Value, right: Value, edit budget: Budget) -> Matrix {
     }
   }
 
-  proof equal_cells(product, multiplied(left.piece(), right.piece(), budget.limits.max_elements))
   product
 }
 

@@ -82,7 +82,6 @@ proof fn zeros_at_the_ends(digits: [u8], first: Int, end: Int, exponent: Int) {
   } else {
     shorter = digits[..digits.size - 1]
     value = value_of_digits(shorter, 10)
-    prove value_of_digits(digits, 10) == value * 10
     equal_fractions(
       value * 10 * big.power(10, exponent),
       big.power(10, -exponent),

@@ -79,7 +79,6 @@ fn Evaluator.evaluate_form(edit self, form: Form) -> Matrix fails ParseError | P
       spec scope = @scope()
       spec start = value.piece()
       for index, link in links {
-        invariant identical(@scope(), scope)
         invariant after_links(start, links, index, scope) returns piece and value.piece() == piece
 
         proof first_bad_link_decides(start, links, index + 1, scope)
@@ -111,7 +110,6 @@ fn Evaluator.evaluate_each(edit self, blocks: [Expression]) -> List<Value> fails
   var values = List<Value>()
   values.reserve(blocks.size)
   for index, block in blocks {
-    invariant identical(@scope(), scope)
     invariant meanings(blocks, index, scope) returns pieces
       and values.map(value => value.piece()) == pieces
 
@@ -131,11 +129,7 @@ fn Evaluator.act_on(edit self, value: Value, action: Action) -> Matrix fails Par
   claim identical(@scope(), (old self).scope())
 
   match action {
-    :transpose => {
-      turned = value.matrix.transposed()
-      proof equal_cells(turned, grid_of(value.matrix).transposed())
-      @budget.pay_for(turned)
-    }
+    :transpose => @budget.pay_for(value.matrix.transposed())
     :apply(operator, operand) => {
       right = @evaluate(operand)
       apply(operator, value, right, edit @budget)

@@ -95,9 +95,6 @@ pub proof fn equal_cells(matrix: Matrix, grid: Grid) {
   }
 
   claim grid_of(matrix) == grid
-
-  unfold grid_of(matrix)
-  prove every row in 0..matrix.rows.size { grid_of(matrix).rows[row] == grid.rows[row] }
 }
 
 pub spec fn Grid.is_single(self) -> Bool { @shape.rows == 1 and @shape.columns == 1 }

@@ -59,7 +59,6 @@ pub fn tokenize(text: Str) -> List<Token> {
     if is_continued { at = text.bytes.skip(at + 3, blanks) }
     prove if is_continued { at == after_blanks(text, dots + 3) }
     prove at == 0 or text[at - 1] < 128
-    prove is_utf8(text.bytes[at..])
     proof if at < text.size { utf8_rest(text.bytes[at..]) }
 
     // Only ASCII comes before this point, so bytes and columns count alike.

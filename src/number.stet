@@ -37,7 +37,6 @@ pub proof fn equality_is_by_value(first: Number, second: Number) {
   }
 
   already_reduced(first.top(), first.bottom())
-  already_reduced(second.top(), second.bottom())
   first.numerator.equals_by_value(second.numerator)
   first.denominator.equals_by_value(second.denominator)
 }
@@ -104,7 +103,6 @@ pub fn lowest_terms(take numerator: Integer, take denominator: Integer) -> Numbe
   top = divide_out(numerator, common)
   bottom = divide_out(denominator, common)
   prove if is_library_gcd_right() { is_reduced(top.value(), bottom.value()) } by {
-    unfold is_library_gcd_right()
     prove common.value() == gcd(numerator.magnitude.value(), denominator.magnitude.value())
     dividing_by_gcd_reduces(numerator.value(), denominator.value(), top.value(), bottom.value())
   }
@@ -187,7 +185,6 @@ pub fn Number.div(self, divisor: Number) -> Number? {
   claim (result is none) == (divisor.exact().top == 0)
   claim if result is some(quotient) { quotient.exact() == @exact().over(divisor.exact()) }
 
-  proof reducing_keeps_sign(divisor.top(), divisor.bottom())
   proof reducing_first_changes_nothing(@top(), @bottom(), divisor.top(), divisor.bottom())
   Number.fraction(@numerator.mul(divisor.denominator), @denominator.mul(divisor.numerator))
 }

@@ -36,8 +36,6 @@ pub fn Range.new(start: Number, step: Number, stop: Number) -> Range? {
     }
   }
 
-  proof reducing_keeps_sign(step.top(), step.bottom())
-
   // (stop - start) / step, with the denominators multiplied out.
   distance = stop.numerator.mul(start.denominator).sub(start.numerator.mul(stop.denominator))
   stride = step.numerator.mul(start.denominator).mul(stop.denominator)

@@ -13,6 +13,7 @@ pub fn resolve_spacing(tokens: [Token]) -> List<Token> {
 
   var resolved = List<Token>(), openers = List<Kind>()
   for index, token in tokens {
+    // The tokens so far have been resolved as the rule says.
     invariant resolved == spaced(tokens, index)
     invariant without_separators(resolved) == without_separators(tokens[..index])
 

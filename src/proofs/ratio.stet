@@ -13,13 +13,7 @@ pub proof fn gcd_divides(first: Int, second: Int) {
     rest = first.abs() % second.abs()
     gcd_divides(second.abs(), rest)
     times = first.abs() / second.abs() * (second.abs() / common) + rest / common
-    prove first.abs() == times * common
     divides_exactly(first, common, if first < 0 { -times } else { times })
-    divides_exactly(
-      second,
-      common,
-      if second < 0 { -(second.abs() / common) } else { second.abs() / common },
-    )
   }
 }
 
@@ -33,10 +27,7 @@ proof fn gcd_scales(first: Int, second: Int, factor: Int) {
   require first >= 0, second >= 0, factor > 0
   claim gcd(first * factor, second * factor) == gcd(first, second) * factor
 
-  if second > 0 {
-    division_is_unique(first * factor, second * factor, first / second, first % second * factor)
-    gcd_scales(second, first % second, factor)
-  }
+  if second > 0 { gcd_scales(second, first % second, factor) }
 }
 
 // Reducing a fraction divides both of its parts by the factor that this returns.
@@ -56,9 +47,7 @@ proof fn scaling_changes_nothing(top: Int, bottom: Int, factor: Int) {
   claim reduced(top * factor, bottom * factor) == reduced(top, bottom)
 
   gcd_scales(top.abs(), bottom.abs(), factor.abs())
-  prove (top * factor).abs() == top.abs() * factor.abs()
   prove (bottom * factor).abs() == bottom.abs() * factor.abs()
-  prove gcd(top * factor, bottom * factor) == gcd(top, bottom) * factor.abs()
   common = common_factor(top, bottom)
   prove common_factor(top * factor, bottom * factor) == common * factor
   scaled = reduced(top * factor, bottom * factor)
@@ -81,13 +70,10 @@ pub proof fn dividing_by_gcd_reduces(top: Int, bottom: Int, new_top: Int, new_bo
   prove top.abs() == new_top.abs() * gcd(top, bottom)
 
   gcd_scales(new_top.abs(), new_bottom, gcd(top, bottom))
-  prove gcd(new_top, new_bottom) * gcd(top, bottom) == gcd(top, bottom)
 }
 
 pub proof fn already_reduced(top: Int, bottom: Int) {
   claim if is_reduced(top, bottom) { reduced(top, bottom) == Ratio { top, bottom } }
-
-  unfold reduced(top, bottom)
 }
 
 // Arithmetic on a/b and c/d gives the same answer whether or not they're reduced first.
@@ -104,8 +90,6 @@ pub proof fn reducing_first_changes_nothing(a: Int, b: Int, c: Int, d: Int) {
   factor = common_factor(a, b) * common_factor(c, d)
   prove left.top * right.bottom * factor == a * d
   prove right.top * left.bottom * factor == c * b
-  prove left.top * right.top * factor == a * c
-  prove left.bottom * right.bottom * factor == b * d
   bottom = left.bottom * right.bottom
   scaling_changes_nothing(left.top * right.bottom + right.top * left.bottom, bottom, factor)
   scaling_changes_nothing(left.top * right.bottom - right.top * left.bottom, bottom, factor)
@@ -130,8 +114,6 @@ pub proof fn reducing_keeps_sign(top: Int, bottom: Int) {
   require bottom > 0
   claim (reduced(top, bottom).top == 0) == (top == 0)
     and (reduced(top, bottom).top > 0) == (top > 0)
-
-  prove reduced(top, bottom).top * common_factor(top, bottom) == top
 }
 
 // Taking in one more of the exponent's bits squares the power, and multiplies it if that bit is
@@ -162,8 +144,6 @@ pub proof fn power_of_zero(base: Ratio, exponent: Int) {
   claim (base.to_the(exponent).top == 0) == (base.top == 0 and exponent > 0)
 
   prove (power(base.top, exponent) == 0) == (base.top == 0 and exponent > 0)
-
-  reducing_keeps_sign(power(base.top, exponent), power(base.bottom, exponent))
 }
 
 pub proof fn reducing_keeps_floor(top: Int, bottom: Int, quotient: Int, remainder: Int) {
