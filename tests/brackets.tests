@@ -49,6 +49,9 @@ test "a message says where both blocks are" {
       + "the 1x2 block at line 1, column 2: their widths differ"
 }
 
+expect refusal_of("[[1; 2] 3]")
+  == "<3> this 1x1 block can't go beside the 2x1 block at line 1, column 2: their heights differ"
+
 expect refusal_of("") == "<> expected a number, a name, [ or ("
 expect refusal_of(each("[1,,2]", "[,1]")) == "<,> expected a number, a name, [ or ("
 expect refusal_of("[1 -]") == "<]> expected a number, a name, [ or ("
@@ -70,6 +73,11 @@ test "a joined matrix has to be within the size limit" {
   expect value_of("[1 2; 3 4]", Limits { max_elements: 4 }) == "2x2 [[1, 2], [3, 4]]"
   expect refusal_of("[1 2; 3 4]", Limits { max_elements: 3 })
     == "<[1 2; 3 4]> a 2x2 matrix is too large (max_elements is 3)"
+}
+
+test "so do the rows of a matrix that has no elements" {
+  expect refusal_of("[1:0; 1:0; 1:0]", Limits { max_elements: 2 })
+    == "<[1:0; 1:0; 1:0]> a 3x0 matrix is too large (max_elements is 2)"
 }
 
 expect refusal_of("[1 1e9999]")

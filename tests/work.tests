@@ -4,6 +4,36 @@ import ./helpers { refusal_of }
 expect refusal_of("1:11", Limits { max_work: 10 })
   == "<1:11> this takes too much work (max_work is 10)"
 
+// 1e19 has 64 bits and counts as 1, while 1e20 counts as 2.
+test "a literal is accepted with just the work that it takes, and refused with less" {
+  (text, work) = each(
+    ("1e19", 1),
+    ("1e20", 2),
+    // After the numbers that were typed come the new rows, and then the new numbers.
+    ("[1 2]'", 2 + 2 + 2),
+    ("-[1 2]", 2 + 1 + 2),
+    ("[1; 2]+1", 3 + 2 + 2),
+    // A calculation counts as the longest of its operands and its answer.
+    ("1e20-1e20", 4 + 1 + 2),
+    ("1e19*1e19", 2 + 1 + 2),
+    // Each element of a product takes a zero, a multiplication and an addition.
+    ("[1; 2]*[3 4]", 4 + 2 + 4 * 3),
+    // A power also takes a step for each bit of its exponent.
+    ("2^5", 2 + 1 + 1 + 3),
+    // Each of a range's numbers counts as the longer of its start and its step.
+    ("0:1e20:2e20", 5 + 3 * 2),
+    ("1e20:1e20", 4 + 2),
+  )
+
+  expect parse(text, limits: Limits { max_work: work }) succeeds
+  expect parse(text, limits: Limits { max_work: work - 1 }) fails ParseError {
+    problem: :too_much_work(_),
+    ..,
+  }
+}
+
+expect Limits {} == Limits { max_elements: 100_000, max_number_bits: 4_096, max_work: 1_000_000 }
+
 test "steps that are each within the size limit can't add up without bound" {
   names: Map<Text, Matrix> = Map.of_pairs([("A", parse("1:100"))])
   text = each(
