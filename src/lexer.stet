@@ -41,7 +41,9 @@ pub fn tokenize(text: Str) -> List<Token> {
   }
 
   claim if fails ParseError { problem, span } {
-    (problem is :unexpected_character and not starts_token(text, span.start))
+    (problem is :unexpected_character
+        and not starts_token(text, span.start)
+        and after_space(text, span.start) == span.start)
       or (problem is :text_after_continuation and follows_continuation(text, span.start))
   }
 
@@ -143,6 +145,7 @@ pub spec fn are_cut_from(tokens: [Token], text: [u8]) -> Bool {
   every index, token in tokens {
     token.span.start == after_space(text, if index == 0 { 0 } else { tokens[index - 1].span.end })
       and token.span.start <= token.span.end <= text.size
+      and (token.kind is :end) == (token.span.start == text.size)
       and is_spelled(token.kind, text[token.span.start..token.span.end])
   }
 }
