@@ -15,6 +15,8 @@ SPEC.md leaves these open. Each has the answer that the package gives today.
 5. Nothing is rounded: `0.1 + 0.2` is `0.3`.
 6. A range has every step that doesn't pass its end, and no other: `0:0.1:0.3` has four elements.
 7. A range over the size limit is refused before any of it is built.
+8. Two numbers are `==` just when they have the same value.
+9. A literal that follows the notation, has a value and is within the limits is never refused.
 
 ## Other rules
 - A row may end with a comma, and a row with nothing written in it is skipped. A comma with no element before it is refused.
@@ -22,6 +24,7 @@ SPEC.md leaves these open. Each has the answer that the package gives today.
 - Outside brackets, and in parentheses, a line break is a space.
 - The text is ASCII. A space or a tab is a space, and a line ends with LF or CR LF.
 - A name is letters, digits and underscores, and doesn't start with a digit. Its case matters, and none is built in.
-- The two blocks in an error are the first that doesn't fit, and the nearest before it that isn't 0x0. When rows disagree, each block is a whole row.
+- The two blocks in an error are the first that doesn't fit, and the nearest before it that isn't 0x0. When rows disagree, each block is a whole row, with any comma that ends it.
+- Text that's malformed anywhere is refused for that. Otherwise the error is the first that's met, working from left to right and from the inside out.
 - `0^0` is 1.
 - A range with a third colon, as in `1:2:3:4`, is refused.

@@ -77,12 +77,24 @@ Brackets and parentheses nest at most 64 deep. With these defaults, the worst sh
 ## What's proved, and what's tested
 These are proved for every input:
 - Every matrix is a rectangle, and the one that `parse` returns is within `max_elements`.
-- Within the limits, blocks are joined just when their sizes agree, and the result has their elements in order, with nothing padded or dropped. Otherwise the error holds two of those blocks, which really disagree.
-- A range has exactly the steps that don't pass its end, and `parse` never expands one whose count is over `max_elements`.
-- A transpose puts each element in its mirrored place.
-- The sum, difference, product and quotient of two numbers are exact.
+- The text is cut into tokens with nothing left out but spaces and continuations. Directly inside brackets, a sign that follows a value starts a new element just when it has a space before it and none after.
+- `parse` returns just the matrix that those tokens mean, with nothing rounded. That covers precedence, decimals, names, transposes, powers and every operator on whole matrices.
+- The blocks that are joined are the ones that were typed, in their order, with nothing padded or dropped. If they don't fit, the error has the place and shape of the first that doesn't, and of the nearest before it that isn't 0x0.
+- A range has exactly the steps from its typed start that don't pass its typed end, and `parse` never expands one whose count is over `max_elements`.
+- Tokens that have a meaning within `max_elements` aren't refused, except for the limits on bits, work and nesting.
+- `add`, `sub`, `mul`, `div` and `neg` are exact. Numbers are in lowest terms, so `==` compares their values.
 - `parse` always ends, and never indexes out of bounds or overflows unchecked.
+
+What tokens mean is written out, apart from the code, in `spaced` (src/spacing.stet), src/grammar.stet, src/meaning.stet and src/grid.stet. The proofs show that the code agrees with those, and can't show that they say what you expect.
+
+Two of the proofs assume that the gcd of the `big` library is right, which is only tested: that numbers are in lowest terms, and that a whole exponent such as `4/2` isn't refused as a fraction. No value that's returned depends on it.
 
 A few internal assumptions are checked at run time, and would panic. One is that the factor which reduces a fraction divides both of its parts.
 
-Reading the text is only tested. That covers the spacing rule, continuations, precedence, decimals, names, and which part of the text each block is. So are powers, applying operators to whole matrices, lowest terms, the other limits and the messages. The tests try every spacing around a sign, and cut matrices into random blocks to see that they come back whole.
+These are only tested:
+- Where a number or a name ends, as in `1./A` and `1e-3`, and that the lexer refuses no valid text.
+- When the limits on bits, work and nesting refuse a literal. The proofs allow those refusals for any text.
+- Lines and columns, which syntax error is reported, an error's own `span`, the messages and `underline`.
+- `to_int`, `to_float`, `elements` and how a number prints.
+
+The tests compare `parse` with a plain model of the notation (tests/model.tests), which shares no code with the package but `big`. They try every operator on every pair of small shapes, every spacing around a sign, and generated literals, whole and damaged. The model has no limit on work or nesting, so those have examples at their exact bounds. There's been no comparison with MATLAB or Octave.
