@@ -21,6 +21,10 @@ test "there are many ways to write the same rows" {
   expect value_of(text) == "2x2 [[1, 2], [3, 4]]"
 }
 
+test "a number that ends with its point can be continued" {
+  expect value_of("[1 2....\n3]") == "1x3 [[1, 2, 3]]"
+}
+
 test "the blocks of one row needn't line up with those of the next" {
   expect value_of("[[1 2; 4 5] [3; 6]; 7 [8 9]]") == "3x3 [[1, 2, 3], [4, 5, 6], [7, 8, 9]]"
 }
