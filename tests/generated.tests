@@ -82,6 +82,25 @@ test "rows are accepted just when they're all as long" (widths: List<Side>) {
   expect odd_one is none and matrix.rows.size == widths.size
 }
 
+const values: List<Text> = [
+  "2", "2.", ".5", "2.5", "2e1", "2.e1", ".5E-1", "e", "e1", "[2.]", "(2.)", "2'", "2..'",
+]
+
+// This needs no model, so it can't share a mistake about where a token ends.
+test "a continuation reads as a space does, whatever it touches" {
+  names: Map<Text, Matrix> = Map.of_pairs([("e", parse("3")), ("e1", parse("4"))])
+  continuation = each("...\n", "... \t\r\n")
+  operator = each("", "+", "-", "*", "/", ".*", "./", ":", ",", ";")
+  for left in values {
+    for right in values {
+      for text in ["[{left}~{operator}{right}~]", "[~{left}{operator}~{right}]"] {
+        spaced = parse(text.replace("~", " "), names)
+        expect parse(text.replace("~", continuation), names) == spaced
+      }
+    }
+  }
+}
+
 const fragments: List<Text> = [
   "1", " 2", " -3", "0", ".5", "1e30", "A", " [1;2]", " [1 2]", " []", " 1:0", " ", "+", "-", "*",
   "/", "^", ".*", "./", ".^", "'", ":", ",", ";", "\n", "...\n", "[", "]", "(", ")", "é",
