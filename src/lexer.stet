@@ -131,9 +131,11 @@ fn number_size(rest: [u8]) -> Int {
   }
 }
 
-// In `1./A` the dot belongs to the operator, and in `1...` to the continuation.
+// In `1./A` the dot belongs to the operator, and in `1...` to the continuation. `1....` has both
+// a point and a continuation.
 fn starts_with_decimal_point(rest: [u8]) -> Bool {
   match rest {
+    ['.', '.', '.', '.', ..] => true
     ['.', '*' | '/' | '^', ..] | ['.', '.', '.', ..] => false
     ['.', ..] => true
     else => false

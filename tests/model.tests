@@ -120,7 +120,9 @@ fn Reader.value(edit self) -> Piece {
 fn Reader.number(edit self) -> Piece {
   start = @at
   var all_digits = @digits(), exponent = 0
-  if @has(@at, ".") and not [".*", "./", ".^", "..."].any(other => @has(@at, other)) {
+  if @has(@at, ".")
+      and @after_space(@at) == @at
+      and not [".*", "./", ".^"].any(other => @has(@at, other)) {
     @at += 1
     places = @digits()
     all_digits += places
