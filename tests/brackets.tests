@@ -73,6 +73,11 @@ test "nesting stops at 64 levels" {
     == "<{open}> brackets and parentheses can't nest more than 64 deep"
 }
 
+test "the bracket that's too deep is refused, even if no value comes first in it" {
+  expect refusal_of("{"[".repeat(65)}{each(";1", "\n1", "")}{"]".repeat(65)}")
+    == "<[> brackets and parentheses can't nest more than 64 deep"
+}
+
 test "a joined matrix has to be within the size limit" {
   expect value_of("[1 2; 3 4]", Limits { max_elements: 4 }) == "2x2 [[1, 2], [3, 4]]"
   expect refusal_of("[1 2; 3 4]", Limits { max_elements: 3 })
