@@ -1,4 +1,4 @@
-import matrixlit { Block, Limits, Matrix, Number, parse }
+import matrixlit { Block, Limits, Matrix, Number, ParseError, parse }
 import sim
 import ./helpers { part }
 
@@ -80,6 +80,38 @@ test "rows are accepted just when they're all as long" (widths: List<Side>) {
   }
 
   expect odd_one is none and matrix.rows.size == widths.size
+}
+
+type Depth = Int where 63 <= it <= 67
+
+// Ways to open a level, and to close it. Each has just one [ or (.
+const enclosures: List<(Text, Text)> = [
+  ("[", "]"),
+  ("(", ")"),
+  ("[;", ";]"),
+  ("[\n", "\n]"),
+  ("-(", ")'"),
+  ("(1+1*", ")"),
+  ("[ ", " ]"),
+]
+
+test "nesting is refused just at the 65th opener, whatever is around it" (depth: Depth) {
+  var before = "", after = "", openers = List<Int>()
+  for _ in 1..depth {
+    (open, close) = enclosures[Sim.below(enclosures.size)]
+    openers.push(before.size + (open.find_in(ascii_set("[(")) else panic("it has an opener")))
+    before += open
+    after = close + after
+  }
+
+  openers.push(before.size)
+  text = before + pick(["[]", "[;]", "[1]", "(1)", "[;1]", "[\n1]", "(\n1)"]) + after
+  if depth <= 64 {
+    expect parse(text) succeeds
+  } else {
+    expect parse(text) fails ParseError { problem: :nested_too_deeply(64), span }
+      and span.start == openers[64]
+  }
 }
 
 const values: List<Text> = [
