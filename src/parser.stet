@@ -84,7 +84,6 @@ pub fn parse_tree(text: Str) -> Expression fails ParseError {
 }
 
 fn Parser.expression(edit self) -> Expression {
-  max_depth max_nesting + 1
   spec expected = grammar.expression(old @text, old @rest)
 
   claim if succeeds { @has_read(result, expected) }
@@ -240,8 +239,23 @@ fn Parser.primary(edit self) -> Expression {
   if @eat(:number) { return @finish(start, :number(@last_text())) }
 
   if @eat(:name) { return @finish(start, :name(@last_text())) }
-  if @eat(:open_bracket) { return @brackets(start) }
-  if not @eat(:open_parenthesis) { fail refusal(start, :expected(:value)) }
+  if @eat(:open_bracket) { return @enclosed(:open_bracket, start) }
+  if @eat(:open_parenthesis) { return @enclosed(:open_parenthesis, start) }
+  fail refusal(start, :expected(:value))
+}
+
+// Reads what follows the `opener` at `start`. Each call is one level of nesting, so when there are
+// too many, the last token that was read is the opener to blame.
+fn Parser.enclosed(edit self, opener: Kind, start: Span) -> Expression {
+  max_depth max_nesting
+  proved require opener is :open_bracket | :open_parenthesis
+
+  spec expected = grammar.primary(old @text, [Token { kind: opener, span: start }] + old @rest)
+
+  claim if succeeds { @has_read(result, expected) }
+  claim if fails ParseError { problem, .. } { expected is none and is_syntax(problem) }
+
+  if opener is :open_bracket { return @brackets(start) }
 
   inner = @expression()
   if @next().kind is :end { fail refusal(start, :unclosed) }
