@@ -62,3 +62,30 @@ test "steps that are each within the size limit can't add up without bound" {
 test "the default limits leave room to work on the largest matrix" {
   expect parse("[-(1:1e5)/3 + 1]'").shape() == Shape { rows: 100_000, columns: 1 }
 }
+
+const no_limit: Size = 1 << 56
+
+// Names a matrix E that has no rows, and 2^doublings columns.
+fn wide_and_empty(doublings: Int) -> Map<Text, Matrix> {
+  var names: Map<Text, Matrix> = Map.of_pairs([("E", parse("(1:0)'"))])
+  for _ in 0..doublings {
+    names["E"] = parse("[E E]", names, Limits { max_elements: no_limit, max_work: no_limit })
+  }
+
+  names
+}
+
+test "a matrix with no rows can't get wider than any width can be" {
+  limits = Limits { max_elements: no_limit, max_work: each(1_000, no_limit) }
+  expect parse("[E E]", wide_and_empty(56), limits) fails ParseError {
+    problem: :too_much_work(_),
+    ..,
+  }
+}
+
+test "nor can its transpose use up the memory" {
+  expect parse("E'", wide_and_empty(45), Limits { max_elements: no_limit }) fails ParseError {
+    problem: :too_much_work(_),
+    ..,
+  }
+}
