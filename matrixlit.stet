@@ -52,6 +52,9 @@ pub fn parse(text: Str, names: Map<Text, Matrix> = Map(), limits: Limits = Limit
   claim terminates
   claim if succeeds { is_within(result.shape(), limits.max_elements) }
 
+  // Every row, column and element was paid for, so `max_work` limits them even by itself.
+  claim if succeeds { is_within(result.shape(), limits.max_work) }
+
   // No range is expanded unless its exact count is within the limit.
   claim before Range.expand(expanded) { expanded.count.value() <= limits.max_elements }
 

@@ -33,6 +33,12 @@ pub fn apply(operator: Operator, left: Value, right: Value, edit budget: Budget)
     is_excused(problem) or (meant fails fault and fault == fault_of(problem))
   }
 
+  claim if succeeds {
+    budget.work_left <= old budget.work_left
+      and result.shape().extent()
+        <= left.extent() + right.extent() + old budget.work_left - budget.work_left
+  }
+
   operation = match operator {
     :elementwise(each_pair) => each_pair
     :product if left.matrix.is_scalar() or right.matrix.is_scalar() => :multiply
@@ -64,6 +70,8 @@ fn elementwise(operation: Operation, left: Value, right: Value, edit budget: Bud
     is_excused(problem) or (meant fails fault and fault == fault_of(problem))
   }
 
+  claim budget.work_left <= old budget.work_left
+
   shape = if left.matrix.is_scalar() { right.matrix.shape() } else { left.matrix.shape() }
   if not right.matrix.is_scalar() and right.matrix.shape() != shape {
     fail Problem.operands_disagree(left.block(), right.block())
@@ -71,6 +79,8 @@ fn elementwise(operation: Operation, left: Value, right: Value, edit budget: Bud
 
   budget.spend(shape.rows)
   answers = Matrix.filled_by(shape, (row, column) => {
+    invariant budget.work_left <= old budget.work_left
+
     first = operand_at(left.matrix, row, column)
     second = operand_at(right.matrix, row, column)
     calculate(operation, first, second, edit budget)
@@ -101,6 +111,11 @@ fn matrix_product(left: Value, right: Value, edit budget: Budget) -> Matrix {
   claim if succeeds { meant returns grid and grid_of(result) == grid }
   claim if fails problem {
     is_excused(problem) or (meant fails fault and fault == fault_of(problem))
+  }
+
+  claim if succeeds {
+    result.width == right.matrix.width
+      and result.rows.size * (result.width + 1) <= old budget.work_left - budget.work_left
   }
 
   if left.matrix.width != right.matrix.rows.size {
@@ -158,6 +173,7 @@ fn calculate(operation: Operation, left: Number, right: Number, edit budget: Bud
     has_value and result.exact() == calculated(operation, left.exact(), right.exact())
   }
 
+  claim budget.work_left <= old budget.work_left
   claim if succeeds { result.bit_length() <= budget.limits.max_number_bits }
   claim if fails problem {
     is_excused(problem) or (not has_value and fault_of(problem) is :undefined)

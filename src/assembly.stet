@@ -12,6 +12,8 @@ pub data Value { span: Span, matrix: Matrix }
 
 pub spec fn Value.piece(self) -> Piece { Piece { span: @span, grid: grid_of(@matrix) } }
 
+pub spec fn Value.extent(self) -> Int { @matrix.shape().extent() }
+
 pub fn Value.block(self) -> Block { Block { span: @span, shape: @matrix.shape() } }
 
 pub fn Value.scalar(self) -> Number fails Problem {
@@ -22,7 +24,12 @@ pub fn assemble(take values: List<Value>, direction: Direction) -> Matrix fails 
   spec given = old values
   spec pieces = given.map(value => value.piece())
 
+  proved require values.sum(value => value.extent()) <= 1 << 56
+
   claim succeeds == all_fit(given, direction)
+  claim if succeeds {
+    result.shape().extent() <= given.sum(value => value.extent())
+  }
 
   // A refusal points to two of the blocks, which really don't fit.
   claim if fails ParseError { problem, .. } {
@@ -59,6 +66,7 @@ pub fn assemble(take values: List<Value>, direction: Direction) -> Matrix fails 
       is_nothing(whole.shape()) and every done in given[..index] { is_nothing(done.matrix.shape()) }
     }
 
+    invariant whole.shape().extent() <= given[..index].sum(done => done.extent())
     invariant previous == last_block(pieces, index)
     invariant joined(direction, pieces, index) returns grid and grid_of(whole) == grid
 

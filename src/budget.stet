@@ -15,7 +15,7 @@ pub data Limits {
   max_work: Size = 1_000_000,
 }
 
-pub type Budget { pub readonly limits: Limits, work_left: Size }
+pub type Budget { pub readonly limits: Limits, pub readonly work_left: Size }
 
 pub fn Budget.new(limits: Limits) -> Budget { Budget { limits, work_left: limits.max_work } }
 
@@ -51,15 +51,27 @@ pub fn Budget.spend(edit self, work: i128) fails Problem {
 
 // Pays for a matrix that was copied, and not calculated.
 pub fn Budget.pay_for(edit self, take matrix: Matrix) -> Matrix fails Problem {
-  for row in matrix.rows {
+  claim if succeeds { result.shape().extent() <= old @work_left - @work_left }
+
+  for index, row in matrix.rows {
+    invariant index * (matrix.width + 1) <= old @work_left - @work_left
+
     @spend(1)
-    for number in row { @spend(work_for(number)) }
+    for column, number in row {
+      invariant index * (matrix.width + 1) + 1 + column <= old @work_left - @work_left
+
+      @spend(work_for(number))
+    }
   }
 
   matrix
 }
 
-pub fn work_for(number: Number) -> Size { number.bit_length().ceil_div(64) }
+pub fn work_for(number: Number) -> Size {
+  claim result >= 1
+
+  number.bit_length().ceil_div(64)
+}
 
 pub spec fn is_within(shape: Shape, limit: Int) -> Bool {
   shape.rows <= limit and shape.columns <= limit and shape.rows * shape.columns <= limit

@@ -35,6 +35,7 @@ pub fn Evaluator.evaluate(edit self, expression: Expression) -> Value fails Pars
     is_within(result.matrix.shape(), @budget.limits.max_elements)
   }
 
+  claim if succeeds { result.extent() <= old @budget.work_left - @budget.work_left }
   claim before Range.expand(expanded) { expanded.count.value() <= old @budget.limits.max_elements }
 
   {
@@ -53,6 +54,9 @@ fn Evaluator.evaluate_form(edit self, form: Form) -> Matrix fails ParseError | P
   claim if fails ParseError { problem, .. } { is_excused(problem) or meant fails fault_of(problem) }
   claim if fails Problem(problem) { is_excused(problem) or meant fails fault_of(problem) }
   claim identical(@scope(), (old self).scope())
+  claim if succeeds {
+    result.shape().extent() <= old @budget.work_left - @budget.work_left
+  }
 
   match form {
     :number(spelling) => {
@@ -80,6 +84,7 @@ fn Evaluator.evaluate_form(edit self, form: Form) -> Matrix fails ParseError | P
       spec start = value.piece()
       for index, link in links {
         invariant after_links(start, links, index, scope) returns piece and value.piece() == piece
+        invariant value.extent() <= old @budget.work_left - @budget.work_left
 
         proof first_bad_link_decides(start, links, index + 1, scope)
         matrix = @act_on(value, link.action) catch Problem(problem) {
@@ -106,12 +111,16 @@ fn Evaluator.evaluate_each(edit self, blocks: [Expression]) -> List<Value> fails
 
   claim if fails ParseError { problem, .. } { is_excused(problem) or meant fails fault_of(problem) }
   claim identical(@scope(), scope)
+  claim if succeeds {
+    result.sum(value => value.extent()) <= old @budget.work_left - @budget.work_left
+  }
 
   var values = List<Value>()
   values.reserve(blocks.size)
   for index, block in blocks {
     invariant meanings(blocks, index, scope) returns pieces
       and values.map(value => value.piece()) == pieces
+    invariant values.sum(value => value.extent()) <= old @budget.work_left - @budget.work_left
 
     proof first_bad_block_decides(blocks, index + 1, scope)
     values.push(@evaluate(block))
@@ -127,6 +136,9 @@ fn Evaluator.act_on(edit self, value: Value, action: Action) -> Matrix fails Par
   claim if fails ParseError { problem, .. } { is_excused(problem) or meant fails fault_of(problem) }
   claim if fails Problem(problem) { is_excused(problem) or meant fails fault_of(problem) }
   claim identical(@scope(), (old self).scope())
+  claim if succeeds {
+    result.shape().extent() <= value.extent() + old @budget.work_left - @budget.work_left
+  }
 
   match action {
     :transpose => @budget.pay_for(value.matrix.transposed())
@@ -142,6 +154,7 @@ fn Evaluator.expand(edit self, start: Number, step: Number, stop: Number) -> Mat
 
   claim if succeeds { meant returns grid and grid_of(result) == grid }
   claim if fails problem { is_excused(problem) or meant fails fault_of(problem) }
+  claim if succeeds { result.width <= old @budget.work_left - @budget.work_left }
 
   range = Range.new(start, step, stop) else fail :zero_step
   count = @budget.check_range(range)

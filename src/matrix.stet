@@ -8,6 +8,9 @@ pub Shape is Shown {
   fn text(self) -> Text { "{@rows}x{@columns}" }
 }
 
+// The most that it has of rows, columns or elements.
+internal spec fn Shape.extent(self) -> Int { max(max(@rows, @columns), @rows * @columns) }
+
 // `width` is stored because a matrix with no rows still has one.
 pub type Matrix { pub readonly rows: List<List<Number>>, pub readonly width: Size }
   // Every matrix is a rectangle, however it was made.
@@ -120,6 +123,7 @@ pub spec fn fits(first: Shape, second: Shape, direction: Direction) -> Bool {
 // Adds `block` to `whole`, in time that depends only on the size of `block`.
 pub fn join(edit whole: Matrix, take block: Matrix, direction: Direction) {
   proved require fits(whole.shape(), block.shape(), direction)
+  proved require whole.width + block.width <= 1 << 56
 
   spec first = old whole
   spec second = old block
@@ -128,6 +132,8 @@ pub fn join(edit whole: Matrix, take block: Matrix, direction: Direction) {
     :beside => first.width + second.width
     :below => max(first.width, second.width)
   }
+
+  claim whole.shape().extent() <= first.shape().extent() + second.shape().extent()
 
   // The result has the blocks' own elements in their order, and no others.
   claim if direction is :below or first.rows.is_empty() or second.rows.is_empty() {
@@ -146,7 +152,7 @@ pub fn join(edit whole: Matrix, take block: Matrix, direction: Direction) {
   match direction {
     :below => whole.rows.append(take block.rows)
     :beside => {
-      whole.width = Size.of(whole.width + block.width) else panic("a width is at most 2^56")
+      whole.width += block.width
       for index, row in take block.rows { whole.rows[index].append(row) }
     }
   }
