@@ -11,7 +11,7 @@ pub data Limits {
   // The most bits in a numerator or a denominator. The default holds 1,233 decimal digits.
   max_number_bits: Size = 4_096,
   // The most work in one call. Making or copying a row counts as 1, and a number as 1 for every 64
-  // bits of its length.
+  // bits of its length. Copying a matrix that has no rows counts as 1 for each column.
   max_work: Size = 1_000_000,
 }
 
@@ -53,6 +53,8 @@ pub fn Budget.spend(edit self, work: i128) fails Problem {
 pub fn Budget.pay_for(edit self, take matrix: Matrix) -> Matrix fails Problem {
   claim if succeeds { result.shape().extent() <= old @work_left - @work_left }
 
+  // Without rows, a width takes no memory, but a transpose would turn it into rows.
+  if matrix.rows.is_empty() { @spend(matrix.width) }
   for index, row in matrix.rows {
     invariant index * (matrix.width + 1) <= old @work_left - @work_left
 

@@ -13,6 +13,8 @@ test "a literal is accepted with just the work that it takes, and refused with l
     ("[1 2]'", 2 + 2 + 2),
     ("-[1 2]", 2 + 1 + 2),
     ("[1; 2]+1", 3 + 2 + 2),
+    // A matrix with no rows counts its columns.
+    ("-(1:0)'", 2 + 1 + 1),
     // A calculation counts as the longest of its operands and its answer.
     ("1e20-1e20", 4 + 1 + 2),
     ("1e19*1e19", 2 + 1 + 2),
