@@ -91,3 +91,11 @@ test "nor can its transpose use up the memory" {
     ..,
   }
 }
+
+test "a typed number isn't worked out if there's too little work left to pay for it" {
+  limits = Limits { max_number_bits: no_limit, max_work: 1_000 }
+  expect parse(each("1e999999999", "1e-999999999"), limits: limits) fails ParseError {
+    problem: :too_much_work(_),
+    ..,
+  }
+}
