@@ -1,4 +1,5 @@
-import matrixlit { Limits, Matrix, ParseError, Shape, parse }
+import matrixlit { Limits, Matrix, Number, ParseError, Shape, parse }
+import tasks
 import ./helpers { refusal_of }
 
 expect refusal_of("1:11", Limits { max_work: 10 })
@@ -97,5 +98,26 @@ test "a typed number isn't worked out if there's too little work left to pay for
   expect parse(each("1e999999999", "1e-999999999"), limits: limits) fails ParseError {
     problem: :too_much_work(_),
     ..,
+  }
+}
+
+// L is a long row, and E is wide and empty.
+const costly_operands: List<Text> = [
+  "L", "E", "9", "1e99", "1e999999999", "0.3e-999999999", "(1:1e12)", "(1:300)", "(1:300)'",
+]
+
+test "max_work alone keeps the memory of a call small, whatever is asked for" {
+  var names = wide_and_empty(45)
+  names["L"] = Matrix.from_row(List.filled(200_000, Number.from_int(1)))
+  limits = Limits { max_elements: no_limit, max_number_bits: no_limit, max_work: 1_000 }
+
+  operator = each(" ", ";", ":", "+", "*", "/", "^", ".*", "./", ".^", "'*-")
+  for left in costly_operands {
+    for right in costly_operands {
+      text = "[{left}{operator}{right}]"
+      expect tasks.isolated(limits: tasks.Limits { memory: 2 << 20 }, () => {
+        _ = parse(text, names, limits) catch ParseError(_) {}
+      }) succeeds
+    }
   }
 }
