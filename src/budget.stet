@@ -15,6 +15,8 @@ pub data Limits {
   max_work: Size = 1_000_000,
 }
 
+const bits_per_work = 64
+
 pub type Budget { pub readonly limits: Limits, pub readonly work_left: Size }
 
 pub fn Budget.new(limits: Limits) -> Budget { Budget { limits, work_left: limits.max_work } }
@@ -49,9 +51,12 @@ pub fn Budget.spend(edit self, work: i128) fails Problem {
   @work_left -= Int(work)
 }
 
-// Pays for a matrix that was copied, and not calculated.
-pub fn Budget.pay_for(edit self, take matrix: Matrix) -> Matrix fails Problem {
-  claim if succeeds { result.shape().extent() <= old @work_left - @work_left }
+// Returns the most bits that the work that's left can pay for in one number.
+pub fn Budget.affordable_bits(self) -> Int { @work_left * bits_per_work }
+
+// Pays for a copy of `matrix`.
+pub fn Budget.pay_for(edit self, matrix: Matrix) fails Problem {
+  claim if succeeds { matrix.shape().extent() <= old @work_left - @work_left }
 
   // Without rows, a width takes no memory, but a transpose would turn it into rows.
   if matrix.rows.is_empty() { @spend(matrix.width) }
@@ -65,14 +70,12 @@ pub fn Budget.pay_for(edit self, take matrix: Matrix) -> Matrix fails Problem {
       @spend(work_for(number))
     }
   }
-
-  matrix
 }
 
 pub fn work_for(number: Number) -> Size {
   claim result >= 1
 
-  number.bit_length().ceil_div(64)
+  number.bit_length().ceil_div(bits_per_work)
 }
 
 pub spec fn is_within(shape: Shape, limit: Int) -> Bool {

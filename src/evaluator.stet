@@ -60,16 +60,28 @@ fn Evaluator.evaluate_form(edit self, form: Form) -> Matrix fails ParseError | P
 
   match form {
     :number(spelling) => {
-      max_bits = @budget.limits.max_number_bits
-      number = read_decimal(spelling, max_bits) else fail Problem.number_too_long(max_bits)
+      // A short spelling can stand for a huge number, so it's only worked out if it can be paid
+      // for.
+      limits = @budget.limits
+      max_bits = min(limits.max_number_bits, @budget.affordable_bits())
+      number = read_decimal(spelling, max_bits) else {
+        if max_bits < limits.max_number_bits { fail Problem.too_much_work(limits.max_work) }
+        fail Problem.number_too_long(max_bits)
+      }
+
       @budget.spend(work_for(number))
       proof equal_cells(Matrix.from_number(number), single(number.exact()))
       Matrix.from_number(number)
     }
-    :name(name) => @budget.pay_for(@names.get(name) else fail Problem.unknown_name(name))
+    :name(name) => {
+      named = @names.get(name) else fail Problem.unknown_name(name)
+      @budget.pay_for(named)
+      named
+    }
     :negated(operand) => {
       value = @evaluate(operand)
-      @budget.pay_for(negated(value.matrix))
+      @budget.pay_for(value.matrix)
+      negated(value.matrix)
     }
     :range(start, step, stop) => {
       first = @evaluate(start).scalar()
@@ -141,7 +153,12 @@ fn Evaluator.act_on(edit self, value: Value, action: Action) -> Matrix fails Par
   }
 
   match action {
-    :transpose => @budget.pay_for(value.matrix.transposed())
+    :transpose => {
+      // It's safe to make this first, since `value` was paid for, and is about as large.
+      turned = value.matrix.transposed()
+      @budget.pay_for(turned)
+      turned
+    }
     :apply(operator, operand) => {
       right = @evaluate(operand)
       apply(operator, value, right, edit @budget)
