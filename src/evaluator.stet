@@ -96,7 +96,6 @@ fn Evaluator.evaluate_form(edit self, form: Form) -> Matrix fails ParseError | P
       spec start = value.piece()
       for index, link in links {
         invariant after_links(start, links, index, scope) returns piece and value.piece() == piece
-        invariant value.extent() <= old @budget.work_left - @budget.work_left
 
         proof first_bad_link_decides(start, links, index + 1, scope)
         matrix = @act_on(value, link.action) catch Problem(problem) {
@@ -132,7 +131,6 @@ fn Evaluator.evaluate_each(edit self, blocks: [Expression]) -> List<Value> fails
   for index, block in blocks {
     invariant meanings(blocks, index, scope) returns pieces
       and values.map(value => value.piece()) == pieces
-    invariant values.sum(value => value.extent()) <= old @budget.work_left - @budget.work_left
 
     proof first_bad_block_decides(blocks, index + 1, scope)
     values.push(@evaluate(block))

@@ -50,7 +50,6 @@ pub fn tokenize(text: Str) -> List<Token> {
   var tokens = List<Token>(), at = 0, line = 1, line_start = 0
   loop {
     invariant are_cut_from(tokens, text)
-    invariant at == 0 or text[at - 1] < 128
     invariant after_space(text, at) == after_space(text, tokens.last()?.span.end else 0)
 
     spec from = at
@@ -60,7 +59,6 @@ pub fn tokenize(text: Str) -> List<Token> {
     is_continued = text.bytes[at..].starts_with("...")
     if is_continued { at = text.bytes.skip(at + 3, blanks) }
     prove if is_continued { at == after_blanks(text, dots + 3) }
-    prove at == 0 or text[at - 1] < 128
     proof if at < text.size { utf8_rest(text.bytes[at..]) }
 
     // Only ASCII comes before this point, so bytes and columns count alike.

@@ -51,7 +51,11 @@ proof fn scaling_changes_nothing(top: Int, bottom: Int, factor: Int) {
   common = common_factor(top, bottom)
   prove common_factor(top * factor, bottom * factor) == common * factor
   scaled = reduced(top * factor, bottom * factor)
+
+  // Both numerators multiply back to the same number, so they're equal.
   prove scaled.top * (common * factor) == reduced(top, bottom).top * (common * factor)
+
+  // So do both denominators.
   prove scaled.bottom * (common * factor) == reduced(top, bottom).bottom * (common * factor)
 }
 
@@ -88,6 +92,8 @@ pub proof fn reducing_first_changes_nothing(a: Int, b: Int, c: Int, d: Int) {
   claim if c != 0 { left.over(right) == reduced(a * d, b * c) }
 
   factor = common_factor(a, b) * common_factor(c, d)
+
+  // Reducing first only divides each cross product by `factor`.
   prove left.top * right.bottom * factor == a * d
   prove right.top * left.bottom * factor == c * b
   bottom = left.bottom * right.bottom
