@@ -34,14 +34,14 @@ It's a subset of MATLAB's and Octave's. The text is one expression, so `1:5` and
 
 | Write | For |
 |-|-|
-| `12`, `0.1`, `.5`, `1e-3` | Numbers, which are never rounded |
+| `12`, `0.1`, `.5`, `2.`, `1e-3` | Numbers, which are never rounded |
 | `A`, `x_1` | A matrix from the caller's `names` |
 | `[a b]`, `[a, b]` | Blocks side by side, whose heights must agree |
 | `[a; b]`, or a line break | Stacked blocks, whose widths must agree |
 | `[]` | The 0x0 matrix, which fits anywhere |
 | `...` at the end of a line | Continuing on the next line. It counts as a space |
 
-Inside brackets, a sign with a space before it and none after starts a new element. So `[1 -2]` has two elements, while `[1 - 2]`, `[1-2]` and `[(1 -2)]` have one.
+Inside brackets, a sign with a space before it and none after starts a new element. So `[1 -2]` has two elements, while `[1 - 2]`, `[1-2]` and `[(1 -2)]` have one. A sign just after an operator belongs to the operand, so `[2 * -3]` has one too.
 
 These are the operators, from the tightest. Those on one line go from left to right, so `-2^2` is -4 and `2^3^2` is 64.
 
@@ -70,13 +70,15 @@ A few characters, such as `1:1e20` or `9^1e99`, can ask for more memory than the
 |-|-|-|
 | `max_elements` | 100,000 | The elements of the result, and of each range and block in it |
 | `max_number_bits` | 4,096 | Each numerator and denominator that's typed or worked out (1,233 digits) |
-| `max_work` | 1,000,000 | The rows and numbers that one call makes or copies, with long numbers counting for more. Raise it along with `max_elements` |
+| `max_work` | 1,000,000 | The rows and numbers that one call makes or copies, with long numbers counting for more. It allows one product of 78x78 matrices. Raise it along with `max_elements` |
 
-Brackets and parentheses nest at most 64 deep. With these defaults, the worst short inputs that we tried took under a second and about 100 MB. The text's length isn't limited, and each byte of it can take about 200 bytes of memory.
+Brackets and parentheses nest at most 64 deep. With these defaults, the worst short inputs that we tried took about a second, or about 125 MB. The text's length isn't limited, and each byte of it can take about 200 bytes of memory.
+
+`max_work` limits memory even if the other limits are lifted, but only `max_number_bits` keeps arithmetic quick. Reducing a fraction takes time with the square of its length, so with no limit on bits, `(2/3)^1e99` runs for over a minute.
 
 ## What's proved, and what's tested
 These are proved for every input:
-- Every matrix is a rectangle, and the one that `parse` returns is within `max_elements`.
+- Every matrix is a rectangle, and the one that `parse` returns has no more rows, columns or elements than `max_elements`, or than `max_work`.
 - The text is cut into tokens with nothing left out but spaces and continuations. Directly inside brackets, a sign that follows a value starts a new element just when it has a space before it and none after.
 - `parse` returns just the matrix that those tokens mean, with nothing rounded. That covers precedence, decimals, names, transposes, powers and every operator on whole matrices.
 - The blocks that are joined are the ones that were typed, in their order, with nothing padded or dropped. If they don't fit, the error has the place and shape of the first that doesn't, and of the nearest before it that isn't 0x0.
@@ -94,7 +96,9 @@ A few internal assumptions are checked at run time, and would panic. One is that
 These are only tested:
 - Where a number or a name ends, as in `1./A` and `1e-3`, and that the lexer refuses no valid text.
 - When the limits on bits, work and nesting refuse a literal. The proofs allow those refusals for any text.
-- Lines and columns, which syntax error is reported, an error's own `span`, the messages and `underline`.
+- That no number is longer than `max_number_bits`, and how much memory a call takes.
+- Lines and columns, an error's own `span`, the messages and `underline`.
+- Which syntax error is reported, and which of a division by zero, a fractional exponent and a step of 0. So are the name, count, shape and limit in an error about a name or a size.
 - `to_int`, `to_float`, `elements` and how a number prints.
 
-The tests compare `parse` with a plain model of the notation (tests/model.tests), which shares no code with the package but `big`. They try every operator on every pair of small shapes, every spacing around a sign, and generated literals, whole and damaged. The model has no limit on work or nesting, so those have examples at their exact bounds. There's been no comparison with MATLAB or Octave.
+The tests compare `parse` with a plain model of the notation (tests/model.tests), which shares no code with the package but `big`. They try every operator on every pair of small shapes, every spacing around a sign, and generated literals, whole and damaged. The model has no limit on work or nesting, so those are tested at their exact bounds, and with the other limits lifted. There's been no comparison with MATLAB or Octave.
