@@ -60,8 +60,7 @@ fn Evaluator.evaluate_form(edit self, form: Form) -> Matrix fails ParseError | P
 
   match form {
     :number(spelling) => {
-      // A short spelling can stand for a huge number, so it's only worked out if it can be paid
-      // for.
+      // A short spelling can stand for a huge number, so read no more than can be paid for.
       limits = @budget.limits
       max_bits = min(limits.max_number_bits, @budget.affordable_bits())
       number = read_decimal(spelling, max_bits) else {

@@ -78,16 +78,17 @@ fn wide_and_empty(doublings: Int) -> Map<Text, Matrix> {
   names
 }
 
+// These are made with no limits, so they're constants, whose text `--thorough` doesn't damage.
+const wide: Map<Text, Matrix> = wide_and_empty(45)
+const widest: Map<Text, Matrix> = wide_and_empty(56)
+
 test "a matrix with no rows can't get wider than any width can be" {
   limits = Limits { max_elements: no_limit, max_work: each(1_000, no_limit) }
-  expect parse("[E E]", wide_and_empty(56), limits) fails ParseError {
-    problem: :too_much_work(_),
-    ..,
-  }
+  expect parse("[E E]", widest, limits) fails ParseError { problem: :too_much_work(_), .. }
 }
 
 test "nor can its transpose use up the memory" {
-  expect parse("E'", wide_and_empty(45), Limits { max_elements: no_limit }) fails ParseError {
+  expect parse("E'", wide, Limits { max_elements: no_limit }) fails ParseError {
     problem: :too_much_work(_),
     ..,
   }
@@ -107,7 +108,7 @@ const costly_operands: List<Text> = [
 ]
 
 test "max_work alone keeps the memory of a call small, whatever is asked for" {
-  var names = wide_and_empty(45)
+  var names = wide
   names["L"] = Matrix.from_row(List.filled(200_000, Number.from_int(1)))
   limits = Limits { max_elements: no_limit, max_number_bits: no_limit, max_work: 1_000 }
 
