@@ -1,13 +1,10 @@
 # Notes
 
 ## Open questions
-SPEC.md leaves these open. Each has the answer that the package gives today.
-- **Does a sign after an operator start a new element?** Read literally, the rule would split `[2 * -3]` and leave `2 *` unfinished. Here a sign starts an element only where the one before it is complete, so that is `[-6]`.
-- **Does an empty range count as a row?** Yes: `1:0` has one row and no columns, so `[1:0; 1 2]` is refused. MATLAB drops such a row, which would move the later rows up unnoticed. Only a 0x0 block, such as `[]`, fits anywhere.
-- **May text follow `...` on its line?** No. MATLAB ignores it, but then `1 2 ... 10` would lose its 10 unnoticed.
-- **What is a range with a step of 0?** It's refused, since it has no count. MATLAB makes it empty.
-- **How much arithmetic should the default limits allow?** SPEC.md names only a size limit. The default `max_work` refuses the product of two 79x79 matrices, though it has far fewer than `max_elements`. A higher default would let a stranger's text take longer.
-- **Should `max_work` limit time if `max_number_bits` is lifted?** It doesn't, since a number's work grows with its length and its time with the square. Charging for the square would refuse some literals that are accepted today.
+The ticket on parts and filler leaves these open. Each has the answer that the package gives today.
+- **Does `max_number_bits` apply to the elements that a part copies?** Yes, since parts obey all the limits. So if a caller's `A` holds a longer number, `A(:)` is refused, though `A` alone is accepted as before.
+- **Is the `A` of `size(A)` charged and held to the limits?** Yes, as any expression is. Only a matrix that's indexed is let off, so `size` of a matrix over `max_elements` is refused.
+- **What is `end(1)` within an index?** `end` is still the last position, and is indexed as a 1x1 matrix. A caller's `end` is never reached from within an index.
 
 ## Rules that always hold
 1. Every matrix that I get back is a rectangle.
@@ -20,17 +17,31 @@ SPEC.md leaves these open. Each has the answer that the package gives today.
 8. Two numbers are `==` just when they have the same value.
 9. A literal that follows the notation, has a value and is within the limits is never refused.
 10. Whatever my other limits are, `max_work` keeps a short text from using up my memory.
+11. A part has exactly the elements that its indexes name, in their order.
+12. A position outside the matrix is always refused, even if the other index is empty.
+13. A part or filler over the size limit is refused before any of it is built.
+14. A text that was accepted before names took arguments still gives the same matrix: `[v (2)]` is two blocks.
 
 ## Other rules
+- A sign starts an element only where the one before it is complete, so `[2 * -3]` is `[-6]`.
+- An empty range is a row with no columns, so `[1:0; 1 2]` is refused. Only a 0x0 block, such as `[]`, fits anywhere.
+- Text after `...` on its line is refused, so that `1 2 ... 10` can't lose its 10 unnoticed.
+- A range with a step of 0 is refused, since it has no count.
+- The default `max_work` refuses the product of two 79x79 matrices, though it has far fewer than `max_elements`.
+- A number's work grows with its length, and not with the square. So `max_work` doesn't limit time if `max_number_bits` is lifted.
 - A row may end with a comma, and a row with nothing written in it is skipped. A comma with no element before it is refused.
-- Values that touch, as in `[2A]` or `[A(1)]`, are refused, and not read as two elements.
+- Values that touch, as in `[2A]` or `[A(1)(2)]`, are refused, and not read as two elements.
 - Outside brackets, and in parentheses, a line break is a space.
 - The text is ASCII. A space or a tab is a space, and a line ends with LF or CR LF.
-- A name is letters, digits and underscores, and doesn't start with a digit. Its case matters, and none is built in.
+- A name is letters, digits and underscores, and doesn't start with a digit. Its case matters. Without arguments none is built in, apart from `end` within an index.
 - The two blocks in an error are the first that doesn't fit, and the nearest before it that isn't 0x0. When rows disagree, each block is a whole row, with any comma that ends it.
 - Text that's malformed anywhere is refused for that, unless it nests too deeply first. Otherwise the error is the first that's met, working from left to right and from the inside out.
+- A name with arguments is checked first, then their number, and then each in turn, before the next is worked out. An index's shape is checked before its positions, and the size limit after all the arguments.
+- An index may be 1x0, 0x1 or 0x0, but no other empty shape. Any 0x0 index counts as `[]`.
+- The arguments of filler and `size` aren't indexes, so an `end` in them belongs to the index around them, if there is one.
 - Every `[` or `(` is a level of nesting, even `[]`, and the error points to the 65th.
 - Joining blocks costs no work, and each of a range's numbers counts as the longer of its start and its step.
+- A part, filler or the answer of `size` costs the work that a copy of it would. `:` costs nothing more, and `end` costs what a named number does.
 - A typed number that's over both `max_number_bits` and the work that's left is refused for the tighter of the two.
 - `0^0` is 1.
 - A range with a third colon, as in `1:2:3:4`, is refused.
