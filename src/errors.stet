@@ -27,7 +27,7 @@ pub ParseError is Shown {
   fn text(self) -> LogLine { "{@span}: {@problem}" }
 }
 
-pub type Expected = value | separator | closing_parenthesis | end
+pub type Expected = value | separator | closing_parenthesis | end_of_argument | end
 
 pub type Problem =
   // Two neighbors differ in height if they're side by side, or in width if they're stacked.
@@ -69,6 +69,7 @@ pub Problem is Shown {
       :expected(:value) => "expected a number, a name, [ or ("
       :expected(:separator) => "expected an operator, a space, a comma, a semicolon or ]"
       :expected(:closing_parenthesis) => "expected an operator or )"
+      :expected(:end_of_argument) => "expected an operator, a comma or )"
       :expected(:end) => "expected an operator or the end of the text"
       :unclosed => "this is never closed"
       :nested_too_deeply(limit) => "brackets and parentheses can't nest more than {limit} deep"

@@ -77,6 +77,7 @@ fn Evaluator.evaluate_form(edit self, form: Form) -> Matrix fails ParseError | P
       @budget.pay_for(named)
       named
     }
+    :call(call) => fail refusal(call.name.span, :unknown_name(call.name.text))
     :negated(operand) => {
       value = @evaluate(operand)
       @budget.pay_for(value.matrix)

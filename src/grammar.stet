@@ -5,7 +5,9 @@
 //   product    = signed {("*" | "/" | ".*" | "./") signed}
 //   signed     = {"+" | "-"} postfix
 //   postfix    = primary {"'" | ("^" | ".^") {"+" | "-"} primary}
-//   primary    = number | name | "(" expression ")" | "[" {row | ";" | line_break} "]"
+//   primary    = number | name | call | "(" expression ")" | "[" {row | ";" | line_break} "]"
+//   call       = name "(" argument {"," argument} ")"
+//   argument   = ":" | expression
 //   row        = expression {"," expression} [","], before ";", a line break or "]"
 //
 // Each `decreases` says that a call either reads a token, or goes on to a tighter rule.
@@ -17,7 +19,7 @@
 import ./arithmetic { Operator }
 import ./errors { Span }
 import ./lexer { Kind, Token }
-import ./parser { Expression, Form, Link }
+import ./parser { Argument, Call, Expression, Form, Link, Name }
 
 // A tree, and the tokens that are left after it.
 pub spec data Parsed { tree: Expression, rest: [Token] }
@@ -147,12 +149,42 @@ pub spec fn primary(text: Str, tokens: [Token]) -> Parsed? {
   Token { kind, span } = try tokens.first()
   match kind {
     :number => node(span, span, :number(try text.slice(span.start, span.end)), tokens[1..])
+    :name if first_kind(tokens[1..]) is :open_parenthesis =>
+      rest_of_call(text, Name { span, text: try text.slice(span.start, span.end) }, [], tokens[2..])
     :name => node(span, span, :name(try text.slice(span.start, span.end)), tokens[1..])
     :open_bracket => rest_of_brackets(text, span, [], tokens[1..])
-    :open_parenthesis => {
-      inner = try expression(text, tokens[1..])
-      if first_kind(inner.rest) is not :close_parenthesis { return none }
-      node(span, inner.rest[0].span, inner.tree.form, inner.rest[1..])
+    :open_parenthesis => rest_of_parentheses(text, span, tokens[1..])
+    else => none
+  }
+}
+
+pub spec fn rest_of_parentheses(text: Str, start: Span, tokens: [Token]) -> Parsed? {
+  decreases (tokens.size, 7)
+  claim if result is some(parsed) { parsed.rest.size < tokens.size }
+
+  inner = try expression(text, tokens)
+  if first_kind(inner.rest) is not :close_parenthesis { return none }
+  node(start, inner.rest[0].span, inner.tree.form, inner.rest[1..])
+}
+
+pub spec fn rest_of_call(text: Str, name: Name, earlier: [Argument], tokens: [Token]) -> Parsed? {
+  decreases (tokens.size, 7)
+  claim if result is some(parsed) { parsed.rest.size < tokens.size }
+
+  (argument, rest) = if first_kind(tokens) is :colon {
+    (Argument.colon(tokens[0].span), tokens[1..])
+  } else {
+    given = try expression(text, tokens)
+    (Argument.given(given.tree), given.rest)
+  }
+
+  if earlier.size >= Size.max_items() { return none }
+  arguments = earlier + [argument]
+  match first_kind(rest) {
+    :comma => rest_of_call(text, name, arguments, rest[1..])
+    :close_parenthesis => {
+      call = Call { span: reaching(name.span, rest[0].span), name, arguments }
+      node(name.span, rest[0].span, :call(call), rest[1..])
     }
     else => none
   }

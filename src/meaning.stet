@@ -24,6 +24,7 @@ pub spec fn form_meaning(form: Form, scope: Scope) -> Grid fails Fault {
   match form {
     :number(spelling) => single(decimal_value(spelling))
     :name(name) => grid_of(scope.names.get(name) else fail :unknown_name)
+    :call(_) => fail :unknown_name
     :negated(operand) => meaning(operand, scope).grid.negated()
     :range(start, step, stop) => stepped(
       meaning(start, scope).scalar(),

@@ -15,6 +15,7 @@ pub data Expression { span: Span, form: Form }
 pub type Form =
   | number(Text)
   | name(Text)
+  | call(Call)
   | negated(Expression)
   // The start, the step if one was written, and the stop.
   | range(Expression, Expression?, Expression)
@@ -27,6 +28,16 @@ pub type Form =
 pub data Link { span: Span, action: Action }
 
 pub type Action = apply(Operator, Expression) | transpose
+
+// A name and its arguments, of which there's at least one. `span` runs from the name to the ).
+pub data Call { span: Span, name: Name, arguments: List<Argument> }
+
+pub data Name { span: Span, text: Text }
+
+pub type Argument = colon(Span) | given(Expression)
+
+// What a [ or a ( has opened.
+type Enclosure = brackets | parentheses | arguments(Name)
 
 table sum_operator(kind: Kind) -> Operator? {
   :plus  => :elementwise(:add)
@@ -238,29 +249,67 @@ fn Parser.primary(edit self) -> Expression {
   start = @next().span
   if @eat(:number) { return @finish(start, :number(@last_text())) }
 
-  if @eat(:name) { return @finish(start, :name(@last_text())) }
-  if @eat(:open_bracket) { return @enclosed(:open_bracket, start) }
-  if @eat(:open_parenthesis) { return @enclosed(:open_parenthesis, start) }
+  if @eat(:name) {
+    name = Name { span: start, text: @last_text() }
+    if @eat(:open_parenthesis) { return @enclosed(:arguments(name), @last) }
+    return @finish(start, :name(take name.text))
+  }
+
+  if @eat(:open_bracket) { return @enclosed(:brackets, start) }
+  if @eat(:open_parenthesis) { return @enclosed(:parentheses, start) }
   fail refusal(start, :expected(:value))
 }
 
-// Reads what follows the `opener` at `start`. Each call is one level of nesting, so when there are
+// Reads what follows the opener at `start`. Each call is one level of nesting, so when there are
 // too many, the last token that was read is the opener to blame.
-fn Parser.enclosed(edit self, opener: Kind, start: Span) -> Expression {
+fn Parser.enclosed(edit self, enclosure: Enclosure, start: Span) -> Expression {
   max_depth max_nesting
-  proved require opener is :open_bracket | :open_parenthesis
 
-  spec expected = grammar.primary(old @text, [Token { kind: opener, span: start }] + old @rest)
+  spec expected = match enclosure {
+    :brackets => grammar.rest_of_brackets(old @text, start, [], old @rest)
+    :parentheses => grammar.rest_of_parentheses(old @text, start, old @rest)
+    :arguments(name) => grammar.rest_of_call(old @text, name, [], old @rest)
+  }
 
   claim if succeeds { @has_read(result, expected) }
   claim if fails ParseError { problem, .. } { expected is none and is_syntax(problem) }
 
-  if opener is :open_bracket { return @brackets(start) }
+  if enclosure is :brackets { return @brackets(start) }
+  if enclosure is :arguments(name) { return @call(name, start) }
 
   inner = @expression()
   if @next().kind is :end { fail refusal(start, :unclosed) }
   if not @eat(:close_parenthesis) { fail refusal(@next().span, :expected(:closing_parenthesis)) }
   @finish(start, take inner.form)
+}
+
+// Reads the arguments of `name`, which follow the opening parenthesis at `start`.
+fn Parser.call(edit self, name: Name, start: Span) -> Expression {
+  spec expected = grammar.rest_of_call(old @text, name, [], old @rest)
+
+  claim if succeeds { @has_read(result, expected) }
+  claim if fails ParseError { problem, .. } { expected is none and is_syntax(problem) }
+
+  var arguments = List<Argument>()
+  loop {
+    invariant expected == grammar.rest_of_call(@text, name, arguments, @rest)
+
+    is_colon_alone =
+      @next().kind is :colon and @rest.get(1)?.kind is some(:comma | :close_parenthesis | :end)
+    if is_colon_alone {
+      @advance()
+      arguments.push(:colon(@last))
+    } else {
+      arguments.push(:given(@expression()))
+    }
+
+    if @eat(:close_parenthesis) {
+      return @finish(name.span, :call(Call { span: @span_from(name.span), name, arguments }))
+    }
+
+    if @next().kind is :end { fail refusal(start, :unclosed) }
+    if not @eat(:comma) { fail refusal(@next().span, :expected(:end_of_argument)) }
+  }
 }
 
 // Reads what follows the opening bracket at `start`.

@@ -112,9 +112,26 @@ fn Reader.value(edit self) -> Piece {
   if not @is_at(letters) { return @number() }
 
   while @is_at(letters) or @is_at(digits) { @at += 1 }
+  name: Text = @text[start..@at]
+  if (@has(@at, "(") or not @is_in_brackets) and @eat("(") { return @call(start) }
+
   rules = @rules
-  named = @names.get(@text[start..@at]).map(grid => grid)
+  named = @names.get(name).map(grid => grid)
   @piece(start, () => rules.sized(named else refuse("unknown_name")))
+}
+
+// Reads what follows a name and its (.
+fn Reader.call(edit self, start: Int) -> Piece {
+  outside = replace(edit @is_in_brackets, false)
+  _ = @piece(start, () => refuse("unknown_name"))
+  loop {
+    if not @eat(":") { _ = @range() }
+    if not @eat(",") { break }
+  }
+
+  if not @eat(")") { fail Malformed {} }
+  @is_in_brackets = outside
+  @piece(start, () => refuse("unknown_name"))
 }
 
 fn Reader.number(edit self) -> Piece {

@@ -17,8 +17,8 @@ expect parse("[v*v' v (1)]", names()) == parse("[61 5 6 1]")
 expect refusal_of("[1 width]") == "<width> there's no matrix named width"
 expect parse("a", names()) fails ParseError { problem: :unknown_name("a"), .. }
 
-test "what looks like an index or an implied product isn't taken for two elements" {
-  expect parse(each("[v(1)]", "[2v]", "[v'v]"), names()) fails ParseError {
+test "what looks like an implied product isn't taken for two elements" {
+  expect parse(each("[v(1)(2)]", "[2v]", "[v'v]"), names()) fails ParseError {
     problem: :expected(:separator),
     ..,
   }
