@@ -72,6 +72,19 @@ pub fn Budget.pay_for(edit self, matrix: Matrix) fails Problem {
   }
 }
 
+// Checks a matrix that's about to be made, and pays as if all its numbers were short.
+pub fn Budget.admit_shape(edit self, shape: Shape) fails Problem {
+  @check_shape(shape)
+  @spend(if shape.rows == 0 { shape.columns } else { i128(shape.rows) * (shape.columns + 1) })
+}
+
+// Returns a copy of `number` for such a matrix, once it's checked and any extra length is paid for.
+pub fn Budget.admit_element(edit self, number: Number) -> Number fails Problem {
+  @check_number(number)
+  @spend(work_for(number) - 1)
+  number
+}
+
 pub fn work_for(number: Number) -> Size {
   claim result >= 1
 

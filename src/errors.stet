@@ -4,6 +4,7 @@ part underline
 
 import big { Integer }
 import ./matrix { Direction, Shape }
+import ./number { Number }
 
 // A part of the text. `start` and `end` are byte offsets, and `end` is just past the last byte.
 // `line` and `column` say where it starts, counted from 1.
@@ -35,6 +36,11 @@ pub type Problem =
   | operands_disagree(Block, Block)
   | not_a_scalar(Block)
   | unknown_name(Text)
+  // An index's first position that's fractional or outside the matrix, and that matrix's shape.
+  | no_such_position(Number, Shape)
+  // An index has this shape, and so isn't a row, a column or [].
+  | not_an_index(Shape)
+  | too_many_arguments
   | division_by_zero
   | fractional_exponent
   | zero_step
@@ -60,6 +66,10 @@ pub Problem is Shown {
       :operands_disagree(left, right) => "this operator can't combine {left} with {right}"
       :not_a_scalar(block) => "{block} has to be a single number"
       :unknown_name(name) => "there's no matrix named {name}"
+      :no_such_position(position, shape) =>
+        "this index has position {position}, which a {shape} matrix doesn't have"
+      :not_an_index(shape) => "an index is a row, a column or [], not {shape}"
+      :too_many_arguments => "a name takes only one or two arguments"
       :division_by_zero => "this divides by zero"
       :fractional_exponent => "an exponent has to be a whole number"
       :zero_step => "a range's step can't be 0"

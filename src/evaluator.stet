@@ -8,13 +8,14 @@ import ./budget { Budget, is_within, work_for }
 import ./decimals { read_decimal }
 import ./errors { ParseError, Problem, refusal }
 import ./grid { equal_cells, fault_of, grid_of, is_excused, single, stepped }
-import ./matrix { Matrix }
+import ./matrix { Matrix, Shape }
 import ./meaning {
   Scope, acted_on, after_links, first_bad_block_decides, first_bad_link_decides, form_meaning,
   meaning, meanings,
 }
 import ./number { Number }
-import ./parser { Action, Expression, Form }
+import ./parser { Action, Argument, Call, Expression, Form }
+import ./parts { Index, crossing, pick }
 import ./range { Range }
 
 pub data Evaluator { names: read Map<Text, Matrix>, budget: Budget }
@@ -77,7 +78,7 @@ fn Evaluator.evaluate_form(edit self, form: Form) -> Matrix fails ParseError | P
       @budget.pay_for(named)
       named
     }
-    :call(call) => fail refusal(call.name.span, :unknown_name(call.name.text))
+    :call(call) => @evaluate_call(call)
     :negated(operand) => {
       value = @evaluate(operand)
       @budget.pay_for(value.matrix)
@@ -108,6 +109,31 @@ fn Evaluator.evaluate_form(edit self, form: Form) -> Matrix fails ParseError | P
       take value.matrix
     }
   }
+}
+
+fn Evaluator.evaluate_call(edit self, call: Call) -> Matrix fails ParseError | Problem {
+  name = call.name
+  named = @names.get(name.text) else fail refusal(name.span, :unknown_name(name.text))
+  shape = named.shape()
+  match call.arguments {
+    [only] => {
+      index = @evaluate_index(only, named.element_count(), shape)
+      pick(named, index, edit @budget)
+    }
+    [first, second] => {
+      rows = @evaluate_index(first, shape.rows, shape)
+      columns = @evaluate_index(second, shape.columns, shape)
+      crossing(named, rows, columns, edit @budget)
+    }
+    else => fail refusal(call.span, :too_many_arguments)
+  }
+}
+
+fn Evaluator.evaluate_index(edit self, argument: Argument, last: Size, indexed: Shape) -> Index
+    fails ParseError {
+  :given(expression) = argument else return Index.all(last)
+  value = @evaluate(expression)
+  Index.from_value(value.matrix, last, indexed) catch problem { fail refusal(value.span, problem) }
 }
 
 fn Evaluator.evaluate_each(edit self, blocks: [Expression]) -> List<Value> fails ParseError {

@@ -18,6 +18,9 @@ pub spec type Fault =
   | operands_disagree(Block, Block)
   | not_a_scalar(Block)
   | unknown_name
+  | no_such_position(Ratio, Shape)
+  | not_an_index(Shape)
+  | too_many_arguments
   // A division by zero, a fractional exponent or a step of 0.
   | undefined
   | too_large
@@ -29,6 +32,9 @@ pub spec fn fault_of(problem: Problem) -> Fault {
     :operands_disagree(left, right) => :operands_disagree(left, right)
     :not_a_scalar(block) => :not_a_scalar(block)
     :unknown_name(_) => :unknown_name
+    :no_such_position(position, shape) => :no_such_position(position.exact(), shape)
+    :not_an_index(shape) => :not_an_index(shape)
+    :too_many_arguments => :too_many_arguments
     :division_by_zero | :fractional_exponent | :zero_step => :undefined
     :range_too_long(_, _) | :too_many_elements(_, _) => :too_large
     else => :malformed
@@ -261,7 +267,7 @@ pub spec fn glued(direction: Direction, first: Grid, second: Grid) -> Grid fails
   }
 }
 
-spec fn size_of(count: Int) -> Size fails Fault {
+pub spec fn size_of(count: Int) -> Size fails Fault {
   if 0 <= count <= 1 << 56 { count } else { fail :too_large }
 }
 

@@ -77,6 +77,12 @@ pub fn Matrix.at(self, row: Int, column: Int) -> read Number {
 // Returns a copy of the elements, a row at a time.
 pub fn Matrix.elements(self) -> List<Number> { @rows.flat_map(row => row) }
 
+internal fn Matrix.element_count(self) -> Size {
+  claim result == @rows.size * @width
+
+  Size.of(i128(@rows.size) * @width) else panic("a matrix's elements are all in memory")
+}
+
 pub fn Matrix.is_scalar(self) -> Bool { @rows.size == 1 and @width == 1 }
 
 // Returns the element of a 1x1 matrix, and none for any other shape.

@@ -2,11 +2,12 @@
 
 import ./budget { is_within }
 import ./decimals { decimal_value }
-import ./grid { Fault, Grid, Piece, applied, grid_of, joined, single, stepped }
+import ./grid { Fault, Grid, Piece, applied, grid_of, joined, single, size_of, stepped }
 import ./lexer { Token }
-import ./matrix { Matrix }
-import ./parser { Action, Expression, Form, Link, tree_of }
+import ./matrix { Matrix, Shape }
+import ./parser { Action, Argument, Call, Expression, Form, Link, tree_of }
 import ./ratio { whole }
+import ./selection { Selection, crossed, every_position, picked, selection_of }
 
 pub spec data Scope { names: Map<Text, Matrix>, max_elements: Size }
 
@@ -24,7 +25,7 @@ pub spec fn form_meaning(form: Form, scope: Scope) -> Grid fails Fault {
   match form {
     :number(spelling) => single(decimal_value(spelling))
     :name(name) => grid_of(scope.names.get(name) else fail :unknown_name)
-    :call(_) => fail :unknown_name
+    :call(call) => call_meaning(call, scope)
     :negated(operand) => meaning(operand, scope).grid.negated()
     :range(start, step, stop) => stepped(
       meaning(start, scope).scalar(),
@@ -35,6 +36,28 @@ pub spec fn form_meaning(form: Form, scope: Scope) -> Grid fails Fault {
     :joined(direction, blocks) =>
       joined(direction, meanings(blocks, blocks.size, scope), blocks.size)
     :chain(first, links) => after_links(meaning(first, scope), links, links.size, scope).grid
+  }
+}
+
+pub spec fn call_meaning(call: Call, scope: Scope) -> Grid fails Fault {
+  named = grid_of(scope.names.get(call.name.text) else fail :unknown_name)
+  shape = named.shape
+  match call.arguments {
+    [only] => picked(named, index_meaning(only, size_of(shape.rows * shape.columns), shape, scope))
+    [rows, columns] => crossed(
+      named,
+      index_meaning(rows, shape.rows, shape, scope),
+      index_meaning(columns, shape.columns, shape, scope),
+    )
+    else => fail :too_many_arguments
+  }
+}
+
+pub spec fn index_meaning(index: Argument, last: Size, indexed: Shape, scope: Scope) -> Selection
+    fails Fault {
+  match index {
+    :colon(_) => every_position(last)
+    :given(expression) => selection_of(meaning(expression, scope).grid, last, indexed)
   }
 }
 

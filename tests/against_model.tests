@@ -25,7 +25,7 @@ fn outcome(text: Str, names: Map<Text, Matrix>, rules: Rules) -> Text {
   limits = Limits { max_elements: rules.max_elements, max_number_bits: rules.max_bits }
   matrix = parse(text, names, limits) catch error {
     expect (error.spans() + [error.span]).all(span => has_its_place(span, text))
-    return reason(error.problem)
+    return reason(error.problem, error.span)
   }
 
   "{matrix.shape()} {matrix.rows}"
@@ -37,7 +37,8 @@ fn has_its_place(span: Span, text: Str) -> Bool {
 }
 
 // Words a problem as the model does.
-fn reason(problem: Problem) -> Text {
+fn reason(problem: Problem, span: Span) -> Text {
+  at = "{span.start}..{span.end}"
   match problem {
     :blocks_disagree(direction, first, second) =>
       "blocks_disagree {direction.name} {place(first)} {place(second)}"
@@ -45,6 +46,9 @@ fn reason(problem: Problem) -> Text {
     :not_a_scalar(block) => "not_a_scalar {place(block)}"
     :too_many_elements(shape, _) => "too_many_elements {shape}"
     :unknown_name(_) => "unknown_name"
+    :no_such_position(position, shape) => "no_such_position {at} {position} {shape}"
+    :not_an_index(shape) => "not_an_index {at} {shape}"
+    :too_many_arguments => "too_many_arguments {at}"
     :division_by_zero => "division_by_zero"
     :fractional_exponent => "fractional_exponent"
     :zero_step => "zero_step"

@@ -113,7 +113,7 @@ fn Reader.value(edit self) -> Piece {
 
   while @is_at(letters) or @is_at(digits) { @at += 1 }
   name: Text = @text[start..@at]
-  if (@has(@at, "(") or not @is_in_brackets) and @eat("(") { return @call(start) }
+  if (@has(@at, "(") or not @is_in_brackets) and @eat("(") { return @call(name, start) }
 
   rules = @rules
   named = @names.get(name).map(grid => grid)
@@ -121,17 +121,50 @@ fn Reader.value(edit self) -> Piece {
 }
 
 // Reads what follows a name and its (.
-fn Reader.call(edit self, start: Int) -> Piece {
+fn Reader.call(edit self, name: Str, start: Int) -> Piece {
   outside = replace(edit @is_in_brackets, false)
-  _ = @piece(start, () => refuse("unknown_name"))
-  loop {
-    if not @eat(":") { _ = @range() }
-    if not @eat(",") { break }
+  (count, end) = @look_at_arguments()
+  named = @names.get(name).map(grid => grid)
+  grid = @piece(start, () => {
+    found = named else refuse("unknown_name")
+    if count > 2 { refuse("too_many_arguments {start}..{end}") }
+    found
+  }).grid
+
+  var indexes = List<Grid?>()
+  for which in 0..count {
+    last = if count == 1 { grid.cells.size } else if which == 0 { grid.height } else { grid.width }
+    indexes.push(@index(grid, last))
+    if not @eat(if which == count - 1 { ")" } else { "," }) { fail Malformed {} }
   }
 
-  if not @eat(")") { fail Malformed {} }
   @is_in_brackets = outside
-  @piece(start, () => refuse("unknown_name"))
+  rules = @rules
+  is_refused = @refusal is not none
+  @piece(start, () => if is_refused { grid } else { rules.part(grid, indexes) })
+}
+
+// Looks ahead for how many arguments there are, and where their ) ends.
+fn Reader.look_at_arguments(self) -> (Int, Int) {
+  var count = 1, depth = 0
+  for at in @at..@text.size {
+    match @text[at] {
+      ',' if depth == 0 => count += 1
+      ')' if depth == 0 => return (count, at + 1)
+      '(' | '[' => depth += 1
+      ')' | ']' => depth -= 1
+      else => {}
+    }
+  }
+
+  fail Malformed {}
+}
+
+// Returns none for `:`.
+fn Reader.index(edit self, indexed: Grid, last: Int) -> Grid? {
+  if @eat(":") { return none }
+  index = @range()
+  @piece(index.start, () => index.as_index(indexed, last)).grid
 }
 
 fn Reader.number(edit self) -> Piece {

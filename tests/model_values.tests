@@ -185,3 +185,50 @@ fn Rules.power(self, base: Fraction, exponent: Fraction) -> Fraction {
 
   power
 }
+
+pub fn Piece.as_index(self, indexed: Grid, last: Int) -> Grid {
+  if @grid.height != 1 and @grid.width != 1 and @grid.height + @grid.width > 0 {
+    refuse("not_an_index {self}")
+  }
+
+  for cell in @grid.cells {
+    if not counting_to(last).has(cell) {
+      refuse("no_such_position {@start}..{@end} {cell} {indexed.height}x{indexed.width}")
+    }
+  }
+
+  @grid
+}
+
+fn counting_to(last: Int) -> List<Fraction> { List.filled_by(last, index => whole(index + 1)) }
+
+// Returns the items that an index names. It's none for `:`.
+fn named_by<T: Copy>(index: Grid?, items: List<T>) -> List<T> {
+  positions = index else return items
+  positions.cells.map(
+    cell => items[counting_to(items.size).find(cell) else panic("it was checked")]
+  )
+}
+
+pub fn Rules.part(self, grid: Grid, indexes: [Grid?]) -> Grid {
+  if indexes is [row_index, column_index] {
+    rows = named_by(row_index, grid.rows())
+    return @made(Grid {
+      height: rows.size,
+      width: column_index?.cells.size else grid.width,
+      cells: rows.flat_map(row => named_by(column_index, row)),
+    })
+  }
+
+  cells = named_by(indexes[0], grid.transposed().cells)
+  column = Grid { height: cells.size, width: 1, cells }
+  index = indexes[0] else return @made(column)
+  is_long = grid.cells.size >= 2 and index.height + index.width > 0
+  if is_long and grid.width == 1 { return @made(column) }
+  if is_long and grid.height == 1 { return @made(column.transposed()) }
+  @made(Grid { ..index, cells })
+}
+
+fn Rules.made(self, grid: Grid) -> Grid {
+  Grid { ..@sized(grid), cells: grid.cells.map(cell => @short(cell)) }
+}

@@ -26,10 +26,16 @@ test "a literal is accepted with just the work that it takes, and refused with l
     // Each of a range's numbers counts as the longer of its start and its step.
     ("0:1e20:2e20", 5 + 3 * 2),
     ("1e20:1e20", 4 + 2),
+    // A part counts its indexes, its rows and its numbers, and not the rest of the matrix.
+    ("A(1)", 1 + 1 + 1),
+    ("A(:, [3 3])", 2 + 2 + 2 * 1 + 2 * 2),
+    ("A(:, [])", 2),
+    ("A([], :)", 3),
   )
 
-  expect parse(text, limits: Limits { max_work: work }) succeeds
-  expect parse(text, limits: Limits { max_work: work - 1 }) fails ParseError {
+  names: Map<Text, Matrix> = Map.of_pairs([("A", parse("[1 2 3; 4 5 1e20]"))])
+  expect parse(text, names, Limits { max_work: work }) succeeds
+  expect parse(text, names, Limits { max_work: work - 1 }) fails ParseError {
     problem: :too_much_work(_),
     ..,
   }
