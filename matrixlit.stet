@@ -7,7 +7,7 @@ must only panic explicitly
 
 import ./src/budget { Budget, is_within }
 import ./src/errors
-import ./src/evaluator { Evaluator }
+import ./src/evaluator { Evaluator, Names }
 import ./src/grid { fault_of, grid_of, is_excused }
 import ./src/lexer { tokenize }
 import ./src/matrix
@@ -31,7 +31,7 @@ pub type Span = errors.Span
 // Returns the matrix that `text` stands for. The text can refer to the matrices in `names`.
 pub fn parse(text: Str, names: Map<Text, Matrix> = Map(), limits: Limits = Limits {}) -> Matrix
     fails ParseError {
-  spec scope = Scope { names, max_elements: limits.max_elements }
+  spec scope = Scope { names, end: none, max_elements: limits.max_elements }
 
   // The result is just what the text means, by the spacing rule, the grammar and exact arithmetic.
   claim if succeeds {
@@ -58,6 +58,6 @@ pub fn parse(text: Str, names: Map<Text, Matrix> = Map(), limits: Limits = Limit
   // No range is expanded unless its exact count is within the limit.
   claim before Range.expand(expanded) { expanded.count.value() <= limits.max_elements }
 
-  var evaluator = Evaluator { names, budget: Budget.new(limits) }
+  var evaluator = Evaluator { names: Names { given: names }, budget: Budget.new(limits) }
   evaluator.evaluate(parse_tree(text)).matrix
 }

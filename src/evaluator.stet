@@ -18,10 +18,21 @@ import ./parser { Action, Argument, Call, Expression, Form }
 import ./parts { Index, crossing, pick }
 import ./range { Range }
 
-pub data Evaluator { names: read Map<Text, Matrix>, budget: Budget }
+// The caller's names, and within an index, the last position. That hides any `end` of the caller's.
+pub data Names { given: read Map<Text, Matrix>, end: read Matrix? = none }
+
+fn Names.get(self, name: Str) -> read Matrix? {
+  if name == "end" and @end is some(last) { last } else { @given.get(name) }
+}
+
+pub data Evaluator { names: Names, budget: Budget }
 
 pub spec fn Evaluator.scope(self) -> Scope {
-  Scope { names: @names, max_elements: @budget.limits.max_elements }
+  Scope {
+    names: @names.given,
+    end: if @names.end is some(last) { grid_of(last) } else { none },
+    max_elements: @budget.limits.max_elements,
+  }
 }
 
 pub fn Evaluator.evaluate(edit self, expression: Expression) -> Value fails ParseError {
@@ -132,7 +143,10 @@ fn Evaluator.evaluate_call(edit self, call: Call) -> Matrix fails ParseError | P
 fn Evaluator.evaluate_index(edit self, argument: Argument, last: Size, indexed: Shape) -> Index
     fails ParseError {
   :given(expression) = argument else return Index.all(last)
-  value = @evaluate(expression)
+  end = Matrix.from_number(Number.from_int(last))
+  var within = Evaluator { names: Names { given: @names.given, end }, budget: @budget }
+  value = within.evaluate(expression)
+  @budget = within.budget
   Index.from_value(value.matrix, last, indexed) catch problem { fail refusal(value.span, problem) }
 }
 

@@ -9,7 +9,13 @@ import ./parser { Action, Argument, Call, Expression, Form, Link, tree_of }
 import ./ratio { whole }
 import ./selection { Selection, crossed, every_position, picked, selection_of }
 
-pub spec data Scope { names: Map<Text, Matrix>, max_elements: Size }
+// `end` is the last position for the innermost index, and none outside any.
+pub spec data Scope { names: Map<Text, Matrix>, end: Grid?, max_elements: Size }
+
+pub spec fn Scope.named(self, name: Str) -> Grid? {
+  if name == "end" and @end is not none { return @end }
+  grid_of(try @names.get(name))
+}
 
 pub spec fn literal_meaning(text: Str, tokens: [Token], scope: Scope) -> Grid fails Fault {
   meaning(tree_of(text, tokens) else fail :malformed, scope).grid
@@ -24,7 +30,7 @@ pub spec fn meaning(expression: Expression, scope: Scope) -> Piece fails Fault {
 pub spec fn form_meaning(form: Form, scope: Scope) -> Grid fails Fault {
   match form {
     :number(spelling) => single(decimal_value(spelling))
-    :name(name) => grid_of(scope.names.get(name) else fail :unknown_name)
+    :name(name) => scope.named(name) else fail :unknown_name
     :call(call) => call_meaning(call, scope)
     :negated(operand) => meaning(operand, scope).grid.negated()
     :range(start, step, stop) => stepped(
@@ -40,7 +46,7 @@ pub spec fn form_meaning(form: Form, scope: Scope) -> Grid fails Fault {
 }
 
 pub spec fn call_meaning(call: Call, scope: Scope) -> Grid fails Fault {
-  named = grid_of(scope.names.get(call.name.text) else fail :unknown_name)
+  named = scope.named(call.name.text) else fail :unknown_name
   shape = named.shape
   match call.arguments {
     [only] => picked(named, index_meaning(only, size_of(shape.rows * shape.columns), shape, scope))
@@ -57,7 +63,10 @@ pub spec fn index_meaning(index: Argument, last: Size, indexed: Shape, scope: Sc
     fails Fault {
   match index {
     :colon(_) => every_position(last)
-    :given(expression) => selection_of(meaning(expression, scope).grid, last, indexed)
+    :given(expression) => {
+      within = Scope { ..scope, end: single(whole(last)) }
+      selection_of(meaning(expression, within).grid, last, indexed)
+    }
   }
 }
 

@@ -163,7 +163,10 @@ fn Reader.look_at_arguments(self) -> (Int, Int) {
 // Returns none for `:`.
 fn Reader.index(edit self, indexed: Grid, last: Int) -> Grid? {
   if @eat(":") { return none }
+  outside = copy @names
+  @names["end"] = single(whole(last))
   index = @range()
+  @names = outside
   @piece(index.start, () => index.as_index(indexed, last)).grid
 }
 

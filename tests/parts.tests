@@ -1,10 +1,10 @@
 import matrixlit { Limits, Matrix, Number, ParseError, Shape, parse }
 import tasks
-import ./helpers { named_refusal, named_value }
+import ./helpers { named_refusal, named_value, refusal_of, sample_names, value_of }
 
 test "two indexes give a row and a column for each position, in order, with repeats" {
-  expect named_value("A(p, [3 1 1])") == "2x3 [[6, 4, 4], [3, 1, 1]]"
-  expect named_value("A(:, 3:-1:2)'") == "2x2 [[3, 6], [2, 5]]"
+  expect named_value("A(p, [end 1 1])") == "2x3 [[6, 4, 4], [3, 1, 1]]"
+  expect named_value("A(:, end:-1:2)'") == "2x2 [[3, 6], [2, 5]]"
   expect named_value("[A(2,:); v(1:3)]") == "2x3 [[4, 5, 6], [10, 20, 30]]"
   expect named_value("A(:, :)") == named_value("A")
 }
@@ -28,6 +28,23 @@ test "a row or a column gives one like itself, except for : and []" {
   expect named_value("p(1:0)") == "0x1 []"
   expect named_value("v(:)") == "4x1 [[10], [20], [30], [40]]"
   expect named_value(each("v([])", "p([])", "A([])")) == "0x0 []"
+}
+
+test "end is the last position for the innermost index" {
+  expect named_value("[A(end, 1) A(1, end) A(end)]") == "1x3 [[4, 3, 6]]"
+  expect named_value("A(end, v(end)/20)") == "1x1 [[5]]"
+  expect named_value("v([p(end) end -(1 - end)])") == "1x3 [[10, 40, 30]]"
+  expect named_value("v(end(1))") == "1x1 [[40]]"
+}
+
+test "outside an index, end is an ordinary name" {
+  expect named_refusal(each("end", "[v(end) end]", "end(1)")) == "<end> there's no matrix named end"
+
+  var names = sample_names
+  names["end"] = parse("1")
+  expect value_of("[end v(end)]", names: names) == "1x2 [[1, 40]]"
+  names["end"] = parse("[7 8]")
+  expect value_of("[end(end) v(end(1)) end]", names: names) == "1x4 [[8, 40, 7, 8]]"
 }
 
 test "a part is one value, tighter than any operator" {
@@ -88,7 +105,7 @@ test "a huge matrix isn't copied to be indexed, nor to be refused" {
   row = Matrix.from_row(List.filled(200_000, Number.from_int(1)))
   names: Map<Text, Matrix> = Map.of_pairs([("L", row)])
   expect tasks.isolated(limits: tasks.Limits { memory: 1 << 20 }, () => {
-    expect parse("L(L(200000), L(1, 7))", names, Limits { max_work: 20 }).to_number()
+    expect parse("L(L(end), L(end, 7))", names, Limits { max_work: 20 }).to_number()
       == Number.from_int(1)
     expect parse(each("L(:)", "L(:, :)"), names) fails ParseError {
       problem: :too_many_elements(_, _),

@@ -30,6 +30,7 @@ test "a literal is accepted with just the work that it takes, and refused with l
     ("A(1)", 1 + 1 + 1),
     ("A(:, [3 3])", 2 + 2 + 2 * 1 + 2 * 2),
     ("A(:, [])", 2),
+    ("A(end, 1)", 2 + 1 + 1 + 1),
     ("A([], :)", 3),
   )
 
