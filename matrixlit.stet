@@ -25,6 +25,7 @@ pub type Limits = budget.Limits
 pub type ParseError = errors.ParseError
 pub type Problem = errors.Problem
 pub type Expected = errors.Expected
+pub type Wanted = errors.Wanted
 pub type Block = errors.Block
 pub type Span = errors.Span
 

@@ -1,5 +1,6 @@
 // The limits that keep a short literal from taking a lot of memory or time.
 
+import big { Integer }
 import ./errors { Problem }
 import ./matrix { Matrix, Shape }
 import ./number { Number }
@@ -28,6 +29,18 @@ pub fn Budget.check_shape(self, shape: Shape) fails Problem {
   if max(shape.rows, shape.columns) > limit or i128(shape.rows) * shape.columns > limit {
     fail :too_many_elements(shape, limit)
   }
+}
+
+// Returns the shape with these sizes. One that's too large for a Shape is over any limit.
+pub fn Budget.to_shape(self, rows: Integer, columns: Integer) -> Shape fails Problem {
+  if rows.to_int() is some(height)
+      and columns.to_int() is some(width)
+      and 0 <= height <= 1 << 56
+      and 0 <= width <= 1 << 56 {
+    return Shape { rows: height, columns: width }
+  }
+
+  fail :filler_too_large(rows, columns, @limits.max_elements)
 }
 
 // Returns the range's count, if that's within the limit.

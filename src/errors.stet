@@ -30,6 +30,9 @@ pub ParseError is Shown {
 
 pub type Expected = value | separator | closing_parenthesis | end_of_argument | end
 
+// What an argument of filler has to be.
+pub type Wanted = size | sizes
+
 pub type Problem =
   // Two neighbors differ in height if they're side by side, or in width if they're stacked.
   | blocks_disagree(Direction, Block, Block)
@@ -40,6 +43,7 @@ pub type Problem =
   | no_such_position(Number, Shape)
   // An index has this shape, and so isn't a row, a column or [].
   | not_an_index(Shape)
+  | bad_argument(Wanted)
   | too_many_arguments
   | division_by_zero
   | fractional_exponent
@@ -53,6 +57,8 @@ pub type Problem =
   | nested_too_deeply(Size)
   | range_too_long(Integer, Size)
   | too_many_elements(Shape, Size)
+  // As `too_many_elements`, for rows or columns that are too many even for a Shape.
+  | filler_too_large(Integer, Integer, Size)
   | number_too_long(Size)
   | too_much_work(Size)
 
@@ -69,6 +75,9 @@ pub Problem is Shown {
       :no_such_position(position, shape) =>
         "this index has position {position}, which a {shape} matrix doesn't have"
       :not_an_index(shape) => "an index is a row, a column or [], not {shape}"
+      :bad_argument(:size) => "a size has to be a single whole number, 0 or more"
+      :bad_argument(:sizes) =>
+        "this has to be one size or a row of two, each a whole number, 0 or more"
       :too_many_arguments => "a name takes only one or two arguments"
       :division_by_zero => "this divides by zero"
       :fractional_exponent => "an exponent has to be a whole number"
@@ -85,6 +94,8 @@ pub Problem is Shown {
       :nested_too_deeply(limit) => "brackets and parentheses can't nest more than {limit} deep"
       :range_too_long(count, limit) => "this range has {count} elements (max_elements is {limit})"
       :too_many_elements(shape, limit) => "a {shape} matrix is too large (max_elements is {limit})"
+      :filler_too_large(rows, columns, limit) =>
+        "a {rows}x{columns} matrix is too large (max_elements is {limit})"
       :number_too_long(limit) =>
         "a number here is too long to keep exact (max_number_bits is {limit})"
       :too_much_work(limit) => "this takes too much work (max_work is {limit})"

@@ -6,7 +6,8 @@ import ./arithmetic { apply, negated }
 import ./assembly { Value, assemble }
 import ./budget { Budget, is_within, work_for }
 import ./decimals { read_decimal }
-import ./errors { ParseError, Problem, refusal }
+import ./errors { ParseError, Problem, Wanted, refusal }
+import ./filler { Filler, fill, read_size, read_sizes }
 import ./grid { equal_cells, fault_of, grid_of, is_excused, single, stepped }
 import ./matrix { Matrix, Shape }
 import ./meaning {
@@ -124,7 +125,13 @@ fn Evaluator.evaluate_form(edit self, form: Form) -> Matrix fails ParseError | P
 
 fn Evaluator.evaluate_call(edit self, call: Call) -> Matrix fails ParseError | Problem {
   name = call.name
-  named = @names.get(name.text) else fail refusal(name.span, :unknown_name(name.text))
+  if @names.get(name.text) is some(named) { return @evaluate_part(named, call) }
+  if Filler.from_name(name.text) is some(filler) { return @evaluate_filler(filler, call) }
+  fail refusal(name.span, :unknown_name(name.text))
+}
+
+fn Evaluator.evaluate_part(edit self, named: Matrix, call: Call) -> Matrix
+    fails ParseError | Problem {
   shape = named.shape()
   match call.arguments {
     [only] => {
@@ -148,6 +155,31 @@ fn Evaluator.evaluate_index(edit self, argument: Argument, last: Size, indexed: 
   value = within.evaluate(expression)
   @budget = within.budget
   Index.from_value(value.matrix, last, indexed) catch problem { fail refusal(value.span, problem) }
+}
+
+fn Evaluator.evaluate_filler(edit self, filler: Filler, call: Call) -> Matrix
+    fails ParseError | Problem {
+  (rows, columns) = match call.arguments {
+    [only] => read_sizes(@evaluate_argument(only, :sizes)) else fail unwanted(only, :sizes)
+    [first, second] => (
+      read_size(@evaluate_argument(first, :size)) else fail unwanted(first, :size),
+      read_size(@evaluate_argument(second, :size)) else fail unwanted(second, :size),
+    )
+    else => fail refusal(call.span, :too_many_arguments)
+  }
+
+  fill(filler, rows, columns, edit @budget)
+}
+
+// Works out an argument that isn't an index, and so can't be `:`.
+fn Evaluator.evaluate_argument(edit self, argument: Argument, wanted: Wanted) -> Matrix
+    fails ParseError {
+  :given(expression) = argument else fail unwanted(argument, wanted)
+  @evaluate(expression).matrix
+}
+
+fn unwanted(argument: Argument, wanted: Wanted) -> ParseError {
+  refusal(argument.span(), :bad_argument(wanted))
 }
 
 fn Evaluator.evaluate_each(edit self, blocks: [Expression]) -> List<Value> fails ParseError {

@@ -3,6 +3,7 @@
 import ./arithmetic { Operation, Operator }
 import ./budget { is_within }
 import ./errors { Block, Problem, Span }
+import ./filler { Filler }
 import ./matrix { Direction, Matrix, Shape, fits, is_nothing }
 import ./number { is_library_gcd_right }
 import ./ratio { Ratio, step_count, whole }
@@ -20,6 +21,7 @@ pub spec type Fault =
   | unknown_name
   | no_such_position(Ratio, Shape)
   | not_an_index(Shape)
+  | bad_argument
   | too_many_arguments
   // A division by zero, a fractional exponent or a step of 0.
   | undefined
@@ -34,9 +36,10 @@ pub spec fn fault_of(problem: Problem) -> Fault {
     :unknown_name(_) => :unknown_name
     :no_such_position(position, shape) => :no_such_position(position.exact(), shape)
     :not_an_index(shape) => :not_an_index(shape)
+    :bad_argument(_) => :bad_argument
     :too_many_arguments => :too_many_arguments
     :division_by_zero | :fractional_exponent | :zero_step => :undefined
-    :range_too_long(_, _) | :too_many_elements(_, _) => :too_large
+    :range_too_long(_, _) | :too_many_elements(_, _) | :filler_too_large(_, _, _) => :too_large
     else => :malformed
   }
 }
@@ -128,6 +131,29 @@ pub spec fn stepped(start: Ratio, step: Ratio, stop: Ratio, max_elements: Size) 
   count = step_count(start, step, stop)
   if count > max_elements { fail :too_large }
   filled(Shape { rows: 1, columns: count }, (_, index) => start.plus(whole(index).times(step)))
+}
+
+pub spec fn Grid.as_size(self) -> Int? {
+  if @is_single() { natural(@at(0, 0)) } else { none }
+}
+
+// One size means a square.
+pub spec fn Grid.as_sizes(self) -> (Int, Int)? {
+  if @as_size() is some(side) { return (side, side) }
+  if @shape != (Shape { rows: 1, columns: 2 }) { return none }
+  (try natural(@at(0, 0)), try natural(@at(0, 1)))
+}
+
+pub spec fn natural(value: Ratio) -> Int? {
+  if value.bottom == 1 and value.top >= 0 { value.top } else { none }
+}
+
+pub spec fn filled_with(filler: Filler, rows: Int, columns: Int) -> Grid fails Fault {
+  filled(Shape { rows: size_of(rows), columns: size_of(columns) }, (row, column) => match filler {
+    :zeros => whole(0)
+    :ones => whole(1)
+    :eye => whole(if row == column { 1 } else { 0 })
+  })
 }
 
 pub spec fn applied(operator: Operator, left: Piece, right: Piece, max_elements: Size) -> Grid

@@ -2,7 +2,10 @@
 
 import ./budget { is_within }
 import ./decimals { decimal_value }
-import ./grid { Fault, Grid, Piece, applied, grid_of, joined, single, size_of, stepped }
+import ./filler { Filler }
+import ./grid {
+  Fault, Grid, Piece, applied, filled_with, grid_of, joined, single, size_of, stepped,
+}
 import ./lexer { Token }
 import ./matrix { Matrix, Shape }
 import ./parser { Action, Argument, Call, Expression, Form, Link, tree_of }
@@ -46,7 +49,14 @@ pub spec fn form_meaning(form: Form, scope: Scope) -> Grid fails Fault {
 }
 
 pub spec fn call_meaning(call: Call, scope: Scope) -> Grid fails Fault {
-  named = scope.named(call.name.text) else fail :unknown_name
+  if scope.named(call.name.text) is some(named) { return part_meaning(named, call, scope) }
+  if call.name.text == "zeros" { return filler_meaning(:zeros, call, scope) }
+  if call.name.text == "ones" { return filler_meaning(:ones, call, scope) }
+  if call.name.text == "eye" { return filler_meaning(:eye, call, scope) }
+  fail :unknown_name
+}
+
+pub spec fn part_meaning(named: Grid, call: Call, scope: Scope) -> Grid fails Fault {
   shape = named.shape
   match call.arguments {
     [only] => picked(named, index_meaning(only, size_of(shape.rows * shape.columns), shape, scope))
@@ -67,6 +77,26 @@ pub spec fn index_meaning(index: Argument, last: Size, indexed: Shape, scope: Sc
       within = Scope { ..scope, end: single(whole(last)) }
       selection_of(meaning(expression, within).grid, last, indexed)
     }
+  }
+}
+
+pub spec fn filler_meaning(filler: Filler, call: Call, scope: Scope) -> Grid fails Fault {
+  (rows, columns) = match call.arguments {
+    [only] => argument_meaning(only, scope).as_sizes() else fail :bad_argument
+    [first, second] => (
+      argument_meaning(first, scope).as_size() else fail :bad_argument,
+      argument_meaning(second, scope).as_size() else fail :bad_argument,
+    )
+    else => fail :too_many_arguments
+  }
+
+  filled_with(filler, rows, columns)
+}
+
+pub spec fn argument_meaning(argument: Argument, scope: Scope) -> Grid fails Fault {
+  match argument {
+    :colon(_) => fail :bad_argument
+    :given(expression) => meaning(expression, scope).grid
   }
 }
 

@@ -36,6 +36,13 @@ pub data Name { span: Span, text: Text }
 
 pub type Argument = colon(Span) | given(Expression)
 
+pub fn Argument.span(self) -> Span {
+  match self {
+    :colon(span) => span
+    :given(expression) => expression.span
+  }
+}
+
 // What a [ or a ( has opened.
 type Enclosure = brackets | parentheses | arguments(Name)
 

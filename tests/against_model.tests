@@ -45,9 +45,11 @@ fn reason(problem: Problem, span: Span) -> Text {
     :operands_disagree(left, right) => "operands_disagree {place(left)} {place(right)}"
     :not_a_scalar(block) => "not_a_scalar {place(block)}"
     :too_many_elements(shape, _) => "too_many_elements {shape}"
+    :filler_too_large(rows, columns, _) => "too_many_elements {rows}x{columns}"
     :unknown_name(_) => "unknown_name"
     :no_such_position(position, shape) => "no_such_position {at} {position} {shape}"
     :not_an_index(shape) => "not_an_index {at} {shape}"
+    :bad_argument(_) => "bad_argument {at}"
     :too_many_arguments => "too_many_arguments {at}"
     :division_by_zero => "division_by_zero"
     :fractional_exponent => "fractional_exponent"

@@ -3,7 +3,7 @@
 
 import big { Integer }
 import ./fraction { Fraction, fraction, whole }
-import ./model_values { Grid, Piece, Refusal, Rules, refuse, single }
+import ./model_values { Grid, Piece, Refusal, Rules, are_sizes, refuse, single }
 
 // Returns the shape and rows that `text` stands for, or why it's refused.
 pub fn model_outcome(text: Str, names: Map<Text, Grid>, rules: Rules) -> Text {
@@ -125,23 +125,43 @@ fn Reader.call(edit self, name: Str, start: Int) -> Piece {
   outside = replace(edit @is_in_brackets, false)
   (count, end) = @look_at_arguments()
   named = @names.get(name).map(grid => grid)
-  grid = @piece(start, () => {
-    found = named else refuse("unknown_name")
+  _ = @piece(start, () => {
+    if named is none and name is not "zeros" | "ones" | "eye" { refuse("unknown_name") }
     if count > 2 { refuse("too_many_arguments {start}..{end}") }
-    found
-  }).grid
+    single(whole(1))
+  })
 
-  var indexes = List<Grid?>()
+  var indexes = List<Grid?>(), arguments = List<Grid>()
   for which in 0..count {
-    last = if count == 1 { grid.cells.size } else if which == 0 { grid.height } else { grid.width }
-    indexes.push(@index(grid, last))
+    if named is some(grid) {
+      side = if which == 0 { grid.height } else { grid.width }
+      indexes.push(@index(grid, if count == 1 { grid.cells.size } else { side }))
+    } else {
+      arguments.push(@argument(grid => are_sizes(grid, most: if count == 1 { 2 } else { 1 })))
+    }
+
     if not @eat(if which == count - 1 { ")" } else { "," }) { fail Malformed {} }
   }
 
   @is_in_brackets = outside
   rules = @rules
   is_refused = @refusal is not none
-  @piece(start, () => if is_refused { grid } else { rules.part(grid, indexes) })
+  @piece(start, () => {
+    if is_refused { return single(whole(1)) }
+    if named is some(grid) { rules.part(grid, indexes) } else { rules.filler(name, arguments) }
+  })
+}
+
+// Reads an argument that isn't an index.
+fn Reader.argument(edit self, is_allowed: fn(Grid) -> Bool) -> Grid {
+  start = @after_space(@at)
+  grid: Grid? = if @eat(":") { none } else { @range().grid }
+  reason = "bad_argument {start}..{@at}"
+  @piece(start, () => if grid is some(given) and is_allowed(given) {
+    given
+  } else {
+    refuse(reason)
+  }).grid
 }
 
 // Looks ahead for how many arguments there are, and where their ) ends.

@@ -232,3 +232,25 @@ pub fn Rules.part(self, grid: Grid, indexes: [Grid?]) -> Grid {
 fn Rules.made(self, grid: Grid) -> Grid {
   Grid { ..@sized(grid), cells: grid.cells.map(cell => @short(cell)) }
 }
+
+// Whether `grid` is a row of one size, or of up to `most`.
+pub fn are_sizes(grid: Grid, most: Int) -> Bool {
+  grid.height == 1
+    and 1 <= grid.width <= most
+    and grid.cells.all(cell => cell.bottom == Integer.from_int(1) and cell.top.sign() >= 0)
+}
+
+pub fn Rules.filler(self, name: Str, arguments: [Grid]) -> Grid {
+  sizes = arguments.flat_map(argument => argument.cells)
+  (rows, columns) = (sizes[0], sizes[sizes.size - 1])
+  allowed = List.filled_by(@max_elements + 1, size => whole(size))
+  height = allowed.find(rows) else refuse("too_many_elements {rows}x{columns}")
+  width = allowed.find(columns) else refuse("too_many_elements {rows}x{columns}")
+
+  var cells = List.filled(height * width, whole(if name == "ones" { 1 } else { 0 }))
+  if name == "eye" {
+    for step in 0..min(height, width) { cells[step * (width + 1)] = whole(1) }
+  }
+
+  @made(Grid { height, width, cells })
+}

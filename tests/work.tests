@@ -31,6 +31,10 @@ test "a literal is accepted with just the work that it takes, and refused with l
     ("A(:, [3 3])", 2 + 2 + 2 * 1 + 2 * 2),
     ("A(:, [])", 2),
     ("A(end, 1)", 2 + 1 + 1 + 1),
+    // So does filler, after its sizes.
+    ("eye(2, 3)", 2 + 2 + 6),
+    ("ones(5, 0)", 2 + 5),
+    ("ones(0, 5)", 2 + 5),
     ("A([], :)", 3),
   )
 
