@@ -30,8 +30,8 @@ pub ParseError is Shown {
 
 pub type Expected = value | separator | closing_parenthesis | end_of_argument | end
 
-// What an argument of filler has to be.
-pub type Wanted = size | sizes
+// What an argument of filler or `size` has to be.
+pub type Wanted = size | sizes | value | dimension
 
 pub type Problem =
   // Two neighbors differ in height if they're side by side, or in width if they're stacked.
@@ -78,6 +78,8 @@ pub Problem is Shown {
       :bad_argument(:size) => "a size has to be a single whole number, 0 or more"
       :bad_argument(:sizes) =>
         "this has to be one size or a row of two, each a whole number, 0 or more"
+      :bad_argument(:value) => "only an index can be : alone"
+      :bad_argument(:dimension) => "a dimension has to be 1 or 2"
       :too_many_arguments => "a name takes only one or two arguments"
       :division_by_zero => "this divides by zero"
       :fractional_exponent => "an exponent has to be a whole number"

@@ -7,7 +7,7 @@ import ./assembly { Value, assemble }
 import ./budget { Budget, is_within, work_for }
 import ./decimals { read_decimal }
 import ./errors { ParseError, Problem, Wanted, refusal }
-import ./filler { Filler, fill, read_size, read_sizes }
+import ./filler { Filler, fill, read_size, read_sizes, row_of_sizes, size_along }
 import ./grid { equal_cells, fault_of, grid_of, is_excused, single, stepped }
 import ./matrix { Matrix, Shape }
 import ./meaning {
@@ -127,6 +127,7 @@ fn Evaluator.evaluate_call(edit self, call: Call) -> Matrix fails ParseError | P
   name = call.name
   if @names.get(name.text) is some(named) { return @evaluate_part(named, call) }
   if Filler.from_name(name.text) is some(filler) { return @evaluate_filler(filler, call) }
+  if name.text == "size" { return @evaluate_size(call) }
   fail refusal(name.span, :unknown_name(name.text))
 }
 
@@ -169,6 +170,22 @@ fn Evaluator.evaluate_filler(edit self, filler: Filler, call: Call) -> Matrix
   }
 
   fill(filler, rows, columns, edit @budget)
+}
+
+fn Evaluator.evaluate_size(edit self, call: Call) -> Matrix fails ParseError | Problem {
+  match call.arguments {
+    [only] => {
+      shape = @evaluate_argument(only, :value).shape()
+      row_of_sizes([shape.rows, shape.columns], edit @budget)
+    }
+    [first, second] => {
+      shape = @evaluate_argument(first, :value).shape()
+      dimension = @evaluate_argument(second, :dimension)
+      size = size_along(shape, dimension) else fail unwanted(second, :dimension)
+      row_of_sizes([size], edit @budget)
+    }
+    else => fail refusal(call.span, :too_many_arguments)
+  }
 }
 
 // Works out an argument that isn't an index, and so can't be `:`.

@@ -1,9 +1,9 @@
-// Blocks of zeros, of ones and of the identity.
+// Blocks of zeros, of ones and of the identity, and the sizes that they're made from.
 
 import big { Integer }
 import ./budget { Budget }
 import ./errors { Problem }
-import ./matrix { Matrix }
+import ./matrix { Matrix, Shape }
 import ./number { Number }
 
 // Each case has the name that it's typed with.
@@ -32,4 +32,19 @@ pub fn fill(filler: Filler, rows: Integer, columns: Integer, edit budget: Budget
     is_one = filler is :ones or (filler is :eye and row == column)
     budget.admit_element(if is_one { one } else { zero })
   })
+}
+
+// Returns the rows of `shape` if `dimension` is 1, and its columns if it's 2.
+pub fn size_along(shape: Shape, dimension: Matrix) -> Size? {
+  match try (try dimension.to_number()).to_int() {
+    1 => shape.rows
+    2 => shape.columns
+    else => none
+  }
+}
+
+pub fn row_of_sizes(sizes: [Size], edit budget: Budget) -> Matrix fails Problem {
+  shape = Shape { rows: 1, columns: sizes.size }
+  budget.admit_shape(shape)
+  Matrix.filled_by(shape, (_, column) => budget.admit_element(Number.from_int(sizes[column])))
 }

@@ -133,6 +133,14 @@ pub spec fn stepped(start: Ratio, step: Ratio, stop: Ratio, max_elements: Size) 
   filled(Shape { rows: 1, columns: count }, (_, index) => start.plus(whole(index).times(step)))
 }
 
+// The row [rows columns].
+pub spec fn Grid.sizes(self) -> Grid {
+  filled(
+    Shape { rows: 1, columns: 2 },
+    (_, column) => whole(if column == 0 { @shape.rows } else { @shape.columns }),
+  )
+}
+
 pub spec fn Grid.as_size(self) -> Int? {
   if @is_single() { natural(@at(0, 0)) } else { none }
 }

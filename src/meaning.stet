@@ -53,6 +53,7 @@ pub spec fn call_meaning(call: Call, scope: Scope) -> Grid fails Fault {
   if call.name.text == "zeros" { return filler_meaning(:zeros, call, scope) }
   if call.name.text == "ones" { return filler_meaning(:ones, call, scope) }
   if call.name.text == "eye" { return filler_meaning(:eye, call, scope) }
+  if call.name.text == "size" { return size_meaning(call, scope) }
   fail :unknown_name
 }
 
@@ -91,6 +92,21 @@ pub spec fn filler_meaning(filler: Filler, call: Call, scope: Scope) -> Grid fai
   }
 
   filled_with(filler, rows, columns)
+}
+
+pub spec fn size_meaning(call: Call, scope: Scope) -> Grid fails Fault {
+  match call.arguments {
+    [only] => argument_meaning(only, scope).sizes()
+    [first, second] => {
+      shape = argument_meaning(first, scope).shape
+      match argument_meaning(second, scope).as_size() {
+        some(1) => single(whole(shape.rows))
+        some(2) => single(whole(shape.columns))
+        else => fail :bad_argument
+      }
+    }
+    else => fail :too_many_arguments
+  }
 }
 
 pub spec fn argument_meaning(argument: Argument, scope: Scope) -> Grid fails Fault {

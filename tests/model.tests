@@ -126,7 +126,7 @@ fn Reader.call(edit self, name: Str, start: Int) -> Piece {
   (count, end) = @look_at_arguments()
   named = @names.get(name).map(grid => grid)
   _ = @piece(start, () => {
-    if named is none and name is not "zeros" | "ones" | "eye" { refuse("unknown_name") }
+    if named is none and name is not "zeros" | "ones" | "eye" | "size" { refuse("unknown_name") }
     if count > 2 { refuse("too_many_arguments {start}..{end}") }
     single(whole(1))
   })
@@ -136,6 +136,8 @@ fn Reader.call(edit self, name: Str, start: Int) -> Piece {
     if named is some(grid) {
       side = if which == 0 { grid.height } else { grid.width }
       indexes.push(@index(grid, if count == 1 { grid.cells.size } else { side }))
+    } else if name == "size" {
+      arguments.push(@argument(grid => which == 0 or [1, 2].any(n => grid == single(whole(n)))))
     } else {
       arguments.push(@argument(grid => are_sizes(grid, most: if count == 1 { 2 } else { 1 })))
     }
@@ -148,7 +150,8 @@ fn Reader.call(edit self, name: Str, start: Int) -> Piece {
   is_refused = @refusal is not none
   @piece(start, () => {
     if is_refused { return single(whole(1)) }
-    if named is some(grid) { rules.part(grid, indexes) } else { rules.filler(name, arguments) }
+    if named is some(grid) { return rules.part(grid, indexes) }
+    if name == "size" { rules.size(arguments) } else { rules.filler(name, arguments) }
   })
 }
 

@@ -254,3 +254,8 @@ pub fn Rules.filler(self, name: Str, arguments: [Grid]) -> Grid {
 
   @made(Grid { height, width, cells })
 }
+
+pub fn Rules.size(self, arguments: [Grid]) -> Grid {
+  sizes = named_by(arguments.get(1).map(grid => grid), [arguments[0].height, arguments[0].width])
+  @made(Grid { height: 1, width: sizes.size, cells: sizes.map(size => whole(size)) })
+}

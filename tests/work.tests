@@ -35,6 +35,8 @@ test "a literal is accepted with just the work that it takes, and refused with l
     ("eye(2, 3)", 2 + 2 + 6),
     ("ones(5, 0)", 2 + 5),
     ("ones(0, 5)", 2 + 5),
+    ("size(7)", 1 + 1 + 2),
+    ("size(7, 1)", 2 + 1 + 1),
     ("A([], :)", 3),
   )
 
