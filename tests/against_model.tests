@@ -9,12 +9,25 @@ import ./model_values { Grid, Rules }
 const roomy = Rules { max_elements: 40, max_bits: 200 }
 const tight = Rules { max_elements: 4, max_bits: 6 }
 
-fn compare(texts: [Text], rules: Rules) {
-  names: Map<Text, Matrix> = Map.of_pairs([("A", parse("[1 2; 3 4]")), ("v_1", parse("[5 -6 0]"))])
-  grids: Map<Text, Grid> = Map.of_pairs([
+// No two elements are equal, and the last is too long for the tight rules.
+const elements: List<Int> = [2, 1, -3, 4, 5, 6, 7, 8, 99]
+
+// Each of `others` is a name, and the height and width of its matrix.
+fn compare(texts: [Text], rules: Rules, others: List<(Text, Int, Int)> = []) {
+  var names: Map<Text, Matrix> =
+    Map.of_pairs([("A", parse("[1 2; 3 4]")), ("v_1", parse("[5 -6 0]"))])
+  var grids: Map<Text, Grid> = Map.of_pairs([
     ("A", Grid { height: 2, width: 2, cells: [1, 2, 3, 4].map(cell => whole(cell)) }),
     ("v_1", Grid { height: 1, width: 3, cells: [5, -6, 0].map(cell => whole(cell)) }),
   ])
+
+  for (name, height, width) in others {
+    cells = elements[..height * width]
+    rows = List.filled_by(height, row => "{cells[row * width..(row + 1) * width]}")
+    names[name] =
+      parse(if cells.is_empty() { "ones({height}, {width})" } else { "[{rows.join(";")}]" })
+    grids[name] = Grid { height, width, cells: cells.map(cell => whole(cell)) }
+  }
 
   for text in texts {
     expect (text, outcome(text, names, rules)) == (text, model_outcome(text, grids, rules))
@@ -98,6 +111,26 @@ test "powers agree with repeated multiplication" (top: i8, bottom: u8, exponent:
   })
 }
 
+const arguments: List<Text> = [
+  ":", "0", "1", "2", "3", "-1", "3/2", "1e30", "end", "end+1", "[]", "1:0", "(1:0)'", "[2 1]",
+  "[1; 1; 2]", "end:-1:1", "[1 4 0.5]", "ones(2)", "ones(0, 2)", "1/0",
+]
+
+// Calls `name` with each argument, and with each pair.
+fn calls_of(name: Str) -> List<Text> {
+  lists = arguments + arguments.flat_map(first => arguments.map(second => "{first}, {second}"))
+  lists.map(list => "{name}({list})")
+}
+
+test "parts agree with the model, for every small shape and pair of indexes" {
+  compare(calls_of("M"), each(roomy, tight), [("M", each(0..=3), each(0..=3))])
+}
+
+test "so do filler and size, whether or not the caller has those names" {
+  name = each("zeros", "ones", "eye", "size", "end")
+  compare(calls_of(name), each(roomy, tight), if each(true, false) { [(name, 2, 3)] } else { [] })
+}
+
 const fragments: List<Text> = [
   "1", "0", "2.", ".5", "e", "A", "[1;2]", "[]", " ", "\t", "+", "-", "*", "/", "^", ".", "'", ":",
   ",", ";", "\n", "\r\n", "...\n", "...", "[", "]", "(", ")",
@@ -107,6 +140,44 @@ test "any three fragments agree with the model" {
   first = each(fragments)
   runs = fragments.flat_map(second => fragments.map(third => "{first}{second}{third}"))
   compare(runs.map(run => "[3{run}]"), roomy)
+}
+
+const call_fragments: List<Text> = [
+  "1", "end", "A", "eye", "(1)", " ", "-", "'", ":", ",", ";", "\n", "...\n", "[", "]", "(", ")",
+]
+
+test "so do any three fragments in and around a name's arguments" {
+  first = each(call_fragments)
+  runs = call_fragments.flat_map(second => call_fragments.map(third => "{first}{second}{third}"))
+  compare(runs.flat_map(run => ["A{run}", "[A{run}]", "[A({run})]"]), roomy)
+}
+
+test "generated calls agree with the model, whole or damaged" (is_tight: Bool) {
+  var texts = List<Text>()
+  for _ in 0..10 {
+    text = "[{call(2)}{pick(["", " {call(1)}", "; {call(1)}", "{pick(operators)}{call(1)}"])}]"
+    at = Sim.below(text.size)
+    texts.extend([text, "{text[..at]}{pick(call_fragments)}{text[at + Sim.below(2)..]}"])
+  }
+
+  other = (pick(["M", "M", "end", "ones", "size"]), Sim.below(4), Sim.below(4))
+  compare(texts, if is_tight { tight } else { roomy }, [("M", 3, 2), other])
+}
+
+fn call(depth: Int) -> Text {
+  name = pick(["A", "A", "M", "M", "v_1", "zeros", "ones", "eye", "size", "end"])
+  count = if Sim.below(20) == 0 { 3 } else { 1 + Sim.below(2) }
+  "{name}({List.filled_by(count, _ => "{space()}{argument(depth)}{space()}").join(",")})"
+}
+
+fn argument(depth: Int) -> Text {
+  match if depth == 0 { 0 } else { Sim.below(10) } {
+    0..=4 => pick(["1", "2", "end", ":", "[2 1]", "[1; 1]", "1:end"])
+    5 => pick(arguments)
+    6 => expression(depth - 1)
+    7 => "[{argument(depth - 1)}{pick([" ", ";"])}{argument(depth - 1)}]"
+    else => call(depth - 1)
+  }
 }
 
 test "generated literals agree with the model, whole or damaged" (is_tight: Bool) {

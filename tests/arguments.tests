@@ -1,6 +1,6 @@
 // How a name's arguments are written, whatever they mean.
 
-import ./helpers { refusal_of }
+import ./helpers { named_value, refusal_of }
 
 test "an unknown name is refused before its arguments are looked at" {
   text = each("sin(1)", "sin (1)", "sin\n(1)", "[sin(:, 1\n)]", "(sin(1/0))", "sin(1, 2, 3)")
@@ -26,6 +26,7 @@ test "only a name takes arguments" {
 
 test "the parentheses of arguments are a level of nesting" {
   expect refusal_of("{"f(".repeat(64)}1{")".repeat(64)}") == "<f> there's no matrix named f"
+  expect named_value("{"p(".repeat(64)}1{")".repeat(64)}") == "1x1 [[1]]"
   expect refusal_of("{each("f(", "(", "[").repeat(64)}f({each("1", ":", "")})")
     == "<(> brackets and parentheses can't nest more than 64 deep"
 }

@@ -120,6 +120,33 @@ const costly_operands: List<Text> = [
   "L", "E", "9", "1e99", "1e999999999", "0.3e-999999999", "(1:1e12)", "(1:300)", "(1:300)'",
 ]
 
+test "max_work alone keeps parts and filler small" {
+  var names = wide
+  names["L"] = Matrix.from_row(List.filled(200_000, Number.from_int(1)))
+  names["N"] = parse("1e99999", limits: Limits { max_number_bits: no_limit })
+  limits = Limits { max_elements: no_limit, max_number_bits: no_limit, max_work: 2_000 }
+
+  text = each(
+    "L(:)",
+    "L(:, :)",
+    "L([], :)",
+    "E(:, :)'",
+    "N(1)",
+    "N(ones(1, 30), ones(1, 30))",
+    "zeros(1e6)",
+    "ones(1, 1e15)",
+    "eye(1e15, 0)",
+    "eye(0, 1e15)'",
+  )
+  expect tasks.isolated(limits: tasks.Limits { memory: 2 << 20 }, () => {
+    expect parse(text, names, limits) fails ParseError { problem: :too_much_work(_), .. }
+  }) succeeds
+}
+
+test "the widest matrix can be indexed within the default limits" {
+  expect parse(each("E(:)", "E(:, end)"), widest).shape() == Shape { rows: 0, columns: 1 }
+}
+
 test "max_work alone keeps the memory of a call small, whatever is asked for" {
   var names = wide
   names["L"] = Matrix.from_row(List.filled(200_000, Number.from_int(1)))
