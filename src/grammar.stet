@@ -184,7 +184,7 @@ pub spec fn rest_of_call(text: Str, name: Name, earlier: [Argument], tokens: [To
     :comma => rest_of_call(text, name, arguments, rest[1..])
     :close_parenthesis => {
       call = Call { span: reaching(name.span, rest[0].span), name, arguments }
-      node(name.span, rest[0].span, :call(call), rest[1..])
+      node(name.span, rest[0].span, :call(Box.of(call)), rest[1..])
     }
     else => none
   }

@@ -15,7 +15,8 @@ pub data Expression { span: Span, form: Form }
 pub type Form =
   | number(Text)
   | name(Text)
-  | call(Call)
+  // It's boxed so that it doesn't make every other node of the tree larger.
+  | call(Box<Call>)
   | negated(Expression)
   // The start, the step if one was written, and the stop.
   | range(Expression, Expression?, Expression)
@@ -311,7 +312,8 @@ fn Parser.call(edit self, name: Name, start: Span) -> Expression {
     }
 
     if @eat(:close_parenthesis) {
-      return @finish(name.span, :call(Call { span: @span_from(name.span), name, arguments }))
+      span = @span_from(name.span)
+      return Expression { span, form: :call(Box.of(Call { span, name, arguments })) }
     }
 
     if @next().kind is :end { fail refusal(start, :unclosed) }
