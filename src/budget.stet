@@ -33,6 +33,11 @@ pub fn Budget.check_shape(self, shape: Shape) fails Problem {
 
 // Returns the shape with these sizes. One that's too large for a Shape is over any limit.
 pub fn Budget.to_shape(self, rows: Integer, columns: Integer) -> Shape fails Problem {
+  claim succeeds == (0 <= rows.value() <= 1 << 56 and 0 <= columns.value() <= 1 << 56)
+  claim if succeeds {
+    result.rows == rows.value() and result.columns == columns.value()
+  }
+
   if rows.to_int() is some(height)
       and columns.to_int() is some(width)
       and 0 <= height <= 1 << 56
@@ -87,12 +92,23 @@ pub fn Budget.pay_for(edit self, matrix: Matrix) fails Problem {
 
 // Checks a matrix that's about to be made, and pays as if all its numbers were short.
 pub fn Budget.admit_shape(edit self, shape: Shape) fails Problem {
+  claim if succeeds {
+    is_within(shape, @limits.max_elements) and shape.extent() <= old @work_left - @work_left
+  }
+
   @check_shape(shape)
   @spend(if shape.rows == 0 { shape.columns } else { i128(shape.rows) * (shape.columns + 1) })
 }
 
 // Returns a copy of `number` for such a matrix, once it's checked and any extra length is paid for.
 pub fn Budget.admit_element(edit self, number: Number) -> Number fails Problem {
+  claim if succeeds {
+    result == number and number.bit_length() <= @limits.max_number_bits
+  }
+
+  claim if fails problem { problem is :number_too_long(_) | :too_much_work(_) }
+  claim @work_left <= old @work_left
+
   @check_number(number)
   @spend(work_for(number) - 1)
   number

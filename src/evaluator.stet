@@ -11,13 +11,15 @@ import ./filler { Filler, fill, read_size, read_sizes, row_of_sizes, size_along 
 import ./grid { equal_cells, fault_of, grid_of, is_excused, single, stepped }
 import ./matrix { Matrix, Shape }
 import ./meaning {
-  Scope, acted_on, after_links, first_bad_block_decides, first_bad_link_decides, form_meaning,
-  meaning, meanings,
+  Scope, acted_on, after_links, argument_meaning, call_meaning, filler_meaning,
+  first_bad_block_decides, first_bad_link_decides, form_meaning, index_meaning, meaning, meanings,
+  part_meaning, size_meaning,
 }
 import ./number { Number }
 import ./parser { Action, Argument, Call, Expression, Form }
 import ./parts { Index, crossing, pick }
 import ./range { Range }
+import ./ratio { whole }
 
 // The caller's names, and within an index, the last position. That hides any `end` of the caller's.
 pub data Names { given: read Map<Text, Matrix>, end: read Matrix? = none }
@@ -124,6 +126,16 @@ fn Evaluator.evaluate_form(edit self, form: Form) -> Matrix fails ParseError | P
 }
 
 fn Evaluator.evaluate_call(edit self, call: Call) -> Matrix fails ParseError | Problem {
+  spec meant = call_meaning(call, (old self).scope())
+
+  claim if succeeds { meant returns grid and grid_of(result) == grid }
+  claim if fails ParseError { problem, .. } { is_excused(problem) or meant fails fault_of(problem) }
+  claim if fails Problem(problem) { is_excused(problem) or meant fails fault_of(problem) }
+  claim identical(@scope(), (old self).scope())
+  claim if succeeds {
+    result.shape().extent() <= old @budget.work_left - @budget.work_left
+  }
+
   name = call.name
   if @names.get(name.text) is some(named) { return @evaluate_part(named, call) }
   if Filler.from_name(name.text) is some(filler) { return @evaluate_filler(filler, call) }
@@ -133,6 +145,16 @@ fn Evaluator.evaluate_call(edit self, call: Call) -> Matrix fails ParseError | P
 
 fn Evaluator.evaluate_part(edit self, named: Matrix, call: Call) -> Matrix
     fails ParseError | Problem {
+  spec meant = part_meaning(grid_of(named), call, (old self).scope())
+
+  claim if succeeds { meant returns grid and grid_of(result) == grid }
+  claim if fails ParseError { problem, .. } { is_excused(problem) or meant fails fault_of(problem) }
+  claim if fails Problem(problem) { is_excused(problem) or meant fails fault_of(problem) }
+  claim identical(@scope(), (old self).scope())
+  claim if succeeds {
+    result.shape().extent() <= old @budget.work_left - @budget.work_left
+  }
+
   shape = named.shape()
   match call.arguments {
     [only] => {
@@ -150,8 +172,19 @@ fn Evaluator.evaluate_part(edit self, named: Matrix, call: Call) -> Matrix
 
 fn Evaluator.evaluate_index(edit self, argument: Argument, last: Size, indexed: Shape) -> Index
     fails ParseError {
+  spec meant = index_meaning(argument, last, indexed, (old self).scope())
+
+  claim if succeeds {
+    result.last == last and meant returns selection and result.selection() == selection
+  }
+
+  claim if fails ParseError { problem, .. } { is_excused(problem) or meant fails fault_of(problem) }
+  claim identical(@scope(), (old self).scope())
+  claim if succeeds { @budget.work_left <= old @budget.work_left }
+
   :given(expression) = argument else return Index.all(last)
   end = Matrix.from_number(Number.from_int(last))
+  proof equal_cells(end, single(whole(last)))
   var within = Evaluator { names: Names { given: @names.given, end }, budget: @budget }
   value = within.evaluate(expression)
   @budget = within.budget
@@ -160,6 +193,16 @@ fn Evaluator.evaluate_index(edit self, argument: Argument, last: Size, indexed: 
 
 fn Evaluator.evaluate_filler(edit self, filler: Filler, call: Call) -> Matrix
     fails ParseError | Problem {
+  spec meant = filler_meaning(filler, call, (old self).scope())
+
+  claim if succeeds { meant returns grid and grid_of(result) == grid }
+  claim if fails ParseError { problem, .. } { is_excused(problem) or meant fails fault_of(problem) }
+  claim if fails Problem(problem) { is_excused(problem) or meant fails fault_of(problem) }
+  claim identical(@scope(), (old self).scope())
+  claim if succeeds {
+    result.shape().extent() <= old @budget.work_left - @budget.work_left
+  }
+
   (rows, columns) = match call.arguments {
     [only] => read_sizes(@evaluate_argument(only, :sizes)) else fail unwanted(only, :sizes)
     [first, second] => (
@@ -173,6 +216,16 @@ fn Evaluator.evaluate_filler(edit self, filler: Filler, call: Call) -> Matrix
 }
 
 fn Evaluator.evaluate_size(edit self, call: Call) -> Matrix fails ParseError | Problem {
+  spec meant = size_meaning(call, (old self).scope())
+
+  claim if succeeds { meant returns grid and grid_of(result) == grid }
+  claim if fails ParseError { problem, .. } { is_excused(problem) or meant fails fault_of(problem) }
+  claim if fails Problem(problem) { is_excused(problem) or meant fails fault_of(problem) }
+  claim identical(@scope(), (old self).scope())
+  claim if succeeds {
+    result.shape().extent() <= old @budget.work_left - @budget.work_left
+  }
+
   match call.arguments {
     [only] => {
       shape = @evaluate_argument(only, :value).shape()
@@ -191,6 +244,13 @@ fn Evaluator.evaluate_size(edit self, call: Call) -> Matrix fails ParseError | P
 // Works out an argument that isn't an index, and so can't be `:`.
 fn Evaluator.evaluate_argument(edit self, argument: Argument, wanted: Wanted) -> Matrix
     fails ParseError {
+  spec meant = argument_meaning(argument, (old self).scope())
+
+  claim if succeeds { meant returns grid and grid_of(result) == grid }
+  claim if fails ParseError { problem, .. } { is_excused(problem) or meant fails fault_of(problem) }
+  claim identical(@scope(), (old self).scope())
+  claim if succeeds { @budget.work_left <= old @budget.work_left }
+
   :given(expression) = argument else fail unwanted(argument, wanted)
   @evaluate(expression).matrix
 }

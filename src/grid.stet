@@ -47,7 +47,8 @@ pub spec fn fault_of(problem: Problem) -> Fault {
 // The refusals that a literal may get even though it has a meaning.
 pub spec fn is_excused(problem: Problem) -> Bool {
   problem is :number_too_long(_) | :too_much_work(_) | :nested_too_deeply(_)
-    or (problem is :fractional_exponent and not is_library_gcd_right())
+    or (problem is :fractional_exponent | :no_such_position(_, _) | :bad_argument(_)
+      and not is_library_gcd_right())
 }
 
 pub spec fn grid_of(matrix: Matrix) -> Grid {
@@ -133,11 +134,10 @@ pub spec fn stepped(start: Ratio, step: Ratio, stop: Ratio, max_elements: Size) 
   filled(Shape { rows: 1, columns: count }, (_, index) => start.plus(whole(index).times(step)))
 }
 
-// The row [rows columns].
-pub spec fn Grid.sizes(self) -> Grid {
+pub spec fn whole_row(values: [Size], max_elements: Size) -> Grid fails Fault {
   filled(
-    Shape { rows: 1, columns: 2 },
-    (_, column) => whole(if column == 0 { @shape.rows } else { @shape.columns }),
+    shape_within(1, values.size, max_elements),
+    (_, column) => whole(values.get(column) else 0),
   )
 }
 
@@ -156,8 +156,9 @@ pub spec fn natural(value: Ratio) -> Int? {
   if value.bottom == 1 and value.top >= 0 { value.top } else { none }
 }
 
-pub spec fn filled_with(filler: Filler, rows: Int, columns: Int) -> Grid fails Fault {
-  filled(Shape { rows: size_of(rows), columns: size_of(columns) }, (row, column) => match filler {
+pub spec fn filled_with(filler: Filler, rows: Int, columns: Int, max_elements: Size) -> Grid
+    fails Fault {
+  filled(shape_within(rows, columns, max_elements), (row, column) => match filler {
     :zeros => whole(0)
     :ones => whole(1)
     :eye => whole(if row == column { 1 } else { 0 })
@@ -299,6 +300,11 @@ pub spec fn glued(direction: Direction, first: Grid, second: Grid) -> Grid fails
       },
     )
   }
+}
+
+pub spec fn shape_within(rows: Int, columns: Int, max_elements: Size) -> Shape fails Fault {
+  shape = Shape { rows: size_of(rows), columns: size_of(columns) }
+  if is_within(shape, max_elements) { shape } else { fail :too_large }
 }
 
 pub spec fn size_of(count: Int) -> Size fails Fault {

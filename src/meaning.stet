@@ -4,7 +4,7 @@ import ./budget { is_within }
 import ./decimals { decimal_value }
 import ./filler { Filler }
 import ./grid {
-  Fault, Grid, Piece, applied, filled_with, grid_of, joined, single, size_of, stepped,
+  Fault, Grid, Piece, applied, filled_with, grid_of, joined, single, size_of, stepped, whole_row,
 }
 import ./lexer { Token }
 import ./matrix { Matrix, Shape }
@@ -60,11 +60,16 @@ pub spec fn call_meaning(call: Call, scope: Scope) -> Grid fails Fault {
 pub spec fn part_meaning(named: Grid, call: Call, scope: Scope) -> Grid fails Fault {
   shape = named.shape
   match call.arguments {
-    [only] => picked(named, index_meaning(only, size_of(shape.rows * shape.columns), shape, scope))
+    [only] => picked(
+      named,
+      index_meaning(only, size_of(shape.rows * shape.columns), shape, scope),
+      scope.max_elements,
+    )
     [rows, columns] => crossed(
       named,
       index_meaning(rows, shape.rows, shape, scope),
       index_meaning(columns, shape.columns, shape, scope),
+      scope.max_elements,
     )
     else => fail :too_many_arguments
   }
@@ -91,17 +96,20 @@ pub spec fn filler_meaning(filler: Filler, call: Call, scope: Scope) -> Grid fai
     else => fail :too_many_arguments
   }
 
-  filled_with(filler, rows, columns)
+  filled_with(filler, rows, columns, scope.max_elements)
 }
 
 pub spec fn size_meaning(call: Call, scope: Scope) -> Grid fails Fault {
   match call.arguments {
-    [only] => argument_meaning(only, scope).sizes()
+    [only] => {
+      shape = argument_meaning(only, scope).shape
+      whole_row([shape.rows, shape.columns], scope.max_elements)
+    }
     [first, second] => {
       shape = argument_meaning(first, scope).shape
       match argument_meaning(second, scope).as_size() {
-        some(1) => single(whole(shape.rows))
-        some(2) => single(whole(shape.columns))
+        some(1) => whole_row([shape.rows], scope.max_elements)
+        some(2) => whole_row([shape.columns], scope.max_elements)
         else => fail :bad_argument
       }
     }

@@ -1,6 +1,6 @@
 // What indexes and parts mean, for claims to compare the code with. None of it runs.
 
-import ./grid { Fault, Grid, filled, size_of }
+import ./grid { Fault, Grid, filled, shape_within, size_of }
 import ./matrix { Shape }
 import ./ratio { Ratio }
 
@@ -41,15 +41,16 @@ pub spec fn is_position(value: Ratio, last: Int) -> Bool {
 pub spec fn Selection.at(self, offset: Int) -> Int { @positions.get(offset) else 0 }
 
 // A part with two indexes.
-pub spec fn crossed(grid: Grid, rows: Selection, columns: Selection) -> Grid fails Fault {
+pub spec fn crossed(grid: Grid, rows: Selection, columns: Selection, max_elements: Size) -> Grid
+    fails Fault {
   filled(
-    Shape { rows: size_of(rows.positions.size), columns: size_of(columns.positions.size) },
+    shape_within(rows.positions.size, columns.positions.size, max_elements),
     (row, column) => grid.at(rows.at(row) - 1, columns.at(column) - 1),
   )
 }
 
 // A part with one index.
-pub spec fn picked(grid: Grid, index: Selection) -> Grid fails Fault {
+pub spec fn picked(grid: Grid, index: Selection, max_elements: Size) -> Grid fails Fault {
   count = size_of(index.positions.size)
   shape = match grid.shape {
     _ if index.is_colon => Shape { rows: count, columns: 1 }
@@ -60,7 +61,7 @@ pub spec fn picked(grid: Grid, index: Selection) -> Grid fails Fault {
   }
 
   filled(
-    shape,
+    shape_within(shape.rows, shape.columns, max_elements),
     (row, column) => element_at(grid, index.at(if shape.rows == 1 { column } else { row })),
   )
 }
