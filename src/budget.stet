@@ -82,11 +82,7 @@ pub fn Budget.pay_for(edit self, matrix: Matrix) fails Problem {
     invariant index * (matrix.width + 1) <= old @work_left - @work_left
 
     @spend(1)
-    for column, number in row {
-      invariant index * (matrix.width + 1) + 1 + column <= old @work_left - @work_left
-
-      @spend(work_for(number))
-    }
+    for number in row { @spend(work_for(number)) }
   }
 }
 

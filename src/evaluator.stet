@@ -281,6 +281,7 @@ fn Evaluator.evaluate_each(edit self, blocks: [Expression]) -> List<Value> fails
     invariant meanings(blocks, index, scope) returns pieces
       and values.map(value => value.piece()) == pieces
 
+    // If this block has no meaning, its fault is the fault of them all.
     proof first_bad_block_decides(blocks, index + 1, scope)
     values.push(@evaluate(block))
   }

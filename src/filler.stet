@@ -3,10 +3,10 @@
 import big { Integer }
 import ./budget { Budget, is_within }
 import ./errors { Problem }
-import ./grid { equal_cells, fault_of, filled_with, grid_of, is_excused, natural, whole_row }
+import ./grid { fault_of, filled_with, grid_of, is_excused, natural, whole_row }
 import ./matrix { Matrix, Shape }
 import ./number { Number, is_library_gcd_right }
-import ./ratio { already_reduced, reducing_keeps_sign, whole }
+import ./ratio { already_reduced, whole }
 
 // Each case has the name that it's typed with.
 pub type Filler = zeros | ones | eye
@@ -39,7 +39,6 @@ fn to_size(number: Number) -> Integer? {
   }
 
   proof already_reduced(number.top(), number.bottom())
-  proof reducing_keeps_sign(number.top(), number.bottom())
   if number.is_whole() and number.numerator.sign() >= 0 { number.numerator } else { none }
 }
 
@@ -70,7 +69,6 @@ pub fn fill(filler: Filler, rows: Integer, columns: Integer, edit budget: Budget
     every column in 0..shape.columns { block.rows[row][column].exact() == meant.at(row, column) }
   }
 
-  proof equal_cells(block, meant)
   block
 }
 
@@ -110,6 +108,5 @@ pub fn row_of_sizes(sizes: [Size], edit budget: Budget) -> Matrix fails Problem 
   })
 
   prove every column in 0..shape.columns { row.rows[0][column].exact() == whole(sizes[column]) }
-  proof equal_cells(row, meant)
   row
 }

@@ -5,7 +5,6 @@ import ./errors { Problem }
 import ./grid { equal_cells, fault_of, grid_of, is_excused }
 import ./matrix { Matrix, Shape, is_nothing }
 import ./number { Number, is_library_gcd_right }
-import ./ratio { already_reduced }
 import ./selection {
   Selection, crossed, element_at, every_position, is_position, items_of, picked, selection_of,
 }
@@ -76,7 +75,6 @@ fn to_position(number: Number, last: Size) -> Size? {
     none => not is_position(number.exact(), last) or not is_library_gcd_right()
   }
 
-  proof already_reduced(number.top(), number.bottom())
   position = try number.to_int()
   if 1 <= position <= last { position } else { none }
 }
@@ -126,7 +124,6 @@ pub fn crossing(matrix: Matrix, rows: Index, columns: Index, edit budget: Budget
     }
   }
 
-  proof equal_cells(part, meant)
   part
 }
 
