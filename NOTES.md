@@ -39,9 +39,9 @@ The ticket on parts and filler leaves these open. Each has the answer that the p
 - A name with arguments is checked first, then their number, and then each in turn, before the next is worked out. An index's shape is checked before its positions, and the size limit after all the arguments.
 - An index may be 1x0, 0x1 or 0x0, but no other empty shape. Any 0x0 index counts as `[]`.
 - The arguments of filler and `size` aren't indexes, so an `end` in them belongs to the index around them, if there is one.
-- Every `[` or `(` is a level of nesting, even `[]`, and the error points to the 65th.
+- Every `[` or `(` is a level of nesting, even `[]` or the `(` of arguments, and the error points to the 65th.
 - Joining blocks costs no work, and each of a range's numbers counts as the longer of its start and its step.
-- A part, filler or the answer of `size` costs the work that a copy of it would. `:` costs nothing more, and `end` costs what a named number does.
+- A part, filler or the answer of `size` costs the work that a copy of it would. `:` costs nothing more, and `end` costs what a named number does, and like one isn't held to `max_number_bits`.
 - A typed number that's over both `max_number_bits` and the work that's left is refused for the tighter of the two.
 - `0^0` is 1.
 - A range with a third colon, as in `1:2:3:4`, is refused.

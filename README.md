@@ -36,6 +36,9 @@ It's a subset of MATLAB's and Octave's. The text is one expression, so `1:5` and
 |-|-|
 | `12`, `0.1`, `.5`, `2.`, `1e-3` | Numbers, which are never rounded |
 | `A`, `x_1` | A matrix from the caller's `names` |
+| `A(r, c)`, `A(i)` | A part of that matrix |
+| `zeros(r, c)`, `ones(r, c)`, `eye(r, c)` | Filler, r by c. One argument means a square, or is a row of two sizes |
+| `size(X)`, `size(X, 1)`, `size(X, 2)` | The row `[rows columns]` of any expression, or one of the two |
 | `[a b]`, `[a, b]` | Blocks side by side, whose heights must agree |
 | `[a; b]`, or a line break | Stacked blocks, whose widths must agree |
 | `[]` | The 0x0 matrix, which fits anywhere |
@@ -53,7 +56,22 @@ These are the operators, from the tightest. Those on one line go from left to ri
 | `+` `-` | Sums and differences |
 | `start:stop` `start:step:stop` | A row of every step that doesn't pass `stop` |
 
-Operators that work on each element need two equal shapes, or a single number on either side. There are no functions, indexes, comments or complex numbers.
+Operators that work on each element need two equal shapes, or a single number on either side. There are no other functions, and no comments or complex numbers.
+
+### Parts and filler
+A name with its arguments is one value, tighter than any operator, as in `[A b; zeros(1,2) 1]` and `[A(2,:); v]`. Directly inside brackets the `(` has to touch the name, so `[v (2)]` is two blocks. A caller's matrix named `zeros`, `ones`, `eye` or `size` wins, and without arguments those are ordinary names. Sizes are whole numbers, 0 or more.
+
+An index is `:` alone, for every position, or a row, a column or `[]` of whole positions, counted from 1. Anywhere within an index, `end` is the last position for the innermost one.
+- `A(r, c)` has a row for each position in `r` and a column for each in `c`, in that order, repeats included. An empty index keeps the other dimension.
+- One index counts the elements down each column in turn. `A(:)` is all of them as a column, and `A([])` is `[]`. Any other result has its index's shape, except that a row or column of two or more elements gives a row or column like itself.
+
+| Refused | `problem` | Points to |
+|-|-|-|
+| A position that's fractional or outside the matrix | `:no_such_position(position, shape)`, with the first such position and the matrix's shape | The index |
+| An index of another shape | `:not_an_index(shape)` | The index |
+| Any other argument of filler or `size` | `:bad_argument(wanted)` | The argument |
+| More than two arguments | `:too_many_arguments` | The whole value |
+| A part or filler over `max_elements` | `:too_many_elements(shape, limit)`, or `:filler_too_large(rows, columns, limit)` if a size is over 2^56, which a `Shape` can't hold | The whole value |
 
 ## The calls
 `parse(text, names, limits)` returns a `Matrix` or fails with a `ParseError`. Only `text` is required.
@@ -68,11 +86,11 @@ A few characters, such as `1:1e20` or `9^1e99`, can ask for more memory than the
 
 | Limit | Default | What it limits |
 |-|-|-|
-| `max_elements` | 100,000 | The elements of the result, and of each range and block in it |
-| `max_number_bits` | 4,096 | Each numerator and denominator that's typed or worked out (1,233 digits) |
+| `max_elements` | 100,000 | The elements of the result, and of each range, part and block in it |
+| `max_number_bits` | 4,096 | Each numerator and denominator that's typed, worked out or picked for a part (1,233 digits) |
 | `max_work` | 1,000,000 | The rows and numbers that one call makes or copies, with long numbers counting for more. It allows one product of 78x78 matrices. Raise it along with `max_elements` |
 
-Brackets and parentheses nest at most 64 deep. With these defaults, the worst short inputs that we tried took about a second, or about 125 MB. The text's length isn't limited, and each byte of it can take about 200 bytes of memory.
+A matrix that's only indexed isn't charged or held to the limits, so picking one element of a huge one is cheap. Brackets and parentheses nest at most 64 deep. With these defaults, the worst short inputs that we tried took about a second, or about 125 MB. The text's length isn't limited, and each byte of it can take about 200 bytes of memory.
 
 `max_work` limits memory even if the other limits are lifted, but only `max_number_bits` keeps arithmetic quick. Reducing a fraction takes time with the square of its length, so with no limit on bits, `(2/3)^1e99` runs for over a minute.
 
@@ -83,13 +101,15 @@ These are proved for every input:
 - `parse` returns just the matrix that those tokens mean, with nothing rounded. That covers precedence, decimals, names, transposes, powers and every operator on whole matrices.
 - The blocks that are joined are the ones that were typed, in their order, with nothing padded or dropped. If they don't fit, the error has the place and shape of the first that doesn't, and of the nearest before it that isn't 0x0.
 - A range has exactly the steps from its typed start that don't pass its typed end, and `parse` never expands one whose count is over `max_elements`.
+- A part has exactly the elements that its indexes name, in their order, and in the shape that's given above. A position that's fractional or outside the matrix is always refused, and the error has the first such position and the matrix's shape.
+- Filler and `size` give just the matrices that are described above. No part or filler is built unless its shape is within `max_elements`.
 - Tokens that have a meaning within `max_elements` aren't refused, except for the limits on bits, work and nesting.
 - `add`, `sub`, `mul`, `div` and `neg` are exact. Numbers are in lowest terms, so `==` compares their values.
 - `parse` always ends, and never indexes out of bounds or overflows unchecked.
 
-What tokens mean is written out, apart from the code, in `spaced` (src/spacing.stet), src/grammar.stet, src/meaning.stet and src/grid.stet. The proofs show that the code agrees with those, and can't show that they say what you expect.
+What tokens mean is written out, apart from the code, in `spaced` (src/spacing.stet), src/grammar.stet, src/meaning.stet, src/grid.stet and src/selection.stet. The proofs show that the code agrees with those, and can't show that they say what you expect.
 
-Two of the proofs assume that the gcd of the `big` library is right, which is only tested: that numbers are in lowest terms, and that a whole exponent such as `4/2` isn't refused as a fraction. No value that's returned depends on it.
+Two of the proofs assume that the gcd of the `big` library is right, which is only tested: that numbers are in lowest terms, and that a whole exponent, position or size such as `4/2` isn't refused as a fraction. No value that's returned depends on it.
 
 A few internal assumptions are checked at run time, and would panic. One is that the factor which reduces a fraction divides both of its parts.
 
@@ -97,8 +117,9 @@ These are only tested:
 - Where a number or a name ends, as in `1./A` and `1e-3`, and that the lexer refuses no valid text.
 - When the limits on bits, work and nesting refuse a literal. The proofs allow those refusals for any text.
 - That no number is longer than `max_number_bits`, and how much memory a call takes.
-- Lines and columns, an error's own `span`, the messages and `underline`.
-- Which syntax error is reported, and which of a division by zero, a fractional exponent and a step of 0. So are the name, count, shape and limit in an error about a name or a size.
+- That a matrix isn't copied or charged for being indexed, and exactly what a part or filler costs.
+- Lines and columns, the messages, `underline` and an error's own `span`, such as which index or argument it points to.
+- Which syntax error is reported, and which of a division by zero, a fractional exponent and a step of 0. So are the name, count, shape and limit in an error about a name or a size, and what a bad argument should have been.
 - `to_int`, `to_float`, `elements` and how a number prints.
 
-The tests compare `parse` with a plain model of the notation (tests/model.tests), which shares no code with the package but `big`. They try every operator on every pair of small shapes, every spacing around a sign, and generated literals, whole and damaged. The model has no limit on work or nesting, so those are tested at their exact bounds, and with the other limits lifted. There's been no comparison with MATLAB or Octave.
+The tests compare `parse` with a plain model of the notation (tests/model.tests), which shares no code with the package but `big`. They try every operator on every pair of small shapes, every spacing around a sign, many pairs of indexes on every shape up to 3x3, and generated literals, whole and damaged. The model has no limit on work or nesting, so those are tested at their exact bounds, and with the other limits lifted. There's been no comparison with MATLAB or Octave.
