@@ -1,17 +1,18 @@
 # Notes
 
 ## Open questions
-The ticket on parts and filler leaves these open. Each has the answer that the package gives today.
-- **Does `max_number_bits` apply to the elements that a part copies?** Yes, since parts obey all the limits. So if a caller's `A` holds a longer number, `A(:)` is refused, though `A` alone is accepted as before.
-- **Is the `A` of `size(A)` charged and held to the limits?** Yes, as any expression is. Only a matrix that's indexed is let off, so `size` of a matrix over `max_elements` is refused.
-- **What is `end(1)` within an index?** `end` is still the last position, and is indexed as a 1x1 matrix. A caller's `end` is never reached from within an index.
+The ticket on literals leaves these open. Each has the answer that the package gives today.
+- **How is a number written if its decimal never ends?** As a fraction in lowest terms with no spaces, such as `-1/3`. The ticket asks for decimals, but any decimal would round it, which rule 5 forbids.
+- **Do the two parts of such a fraction, and the sizes of filler, take exponents?** Yes, as any number does: `1/3e12` and `zeros(0,1e9)`.
+- **Must `parse` accept a literal within the limits that its matrix was made under?** No, since the ticket keeps every refusal as it is. Each sign and `/` costs work, so the default `max_work` accepts `ones(1e5,1)*-1e100` and refuses its literal.
+- **What if the caller has a matrix named `zeros`?** An empty matrix is still written as `zeros(0,3)`. With those names that's refused, for its position 0, and never read as another matrix.
 
 ## Rules that always hold
 1. Every matrix that I get back is a rectangle.
 2. Joining blocks never pads a row, and never drops or reorders an element.
 3. If my blocks don't fit, I'm shown the two whose sizes disagree.
 4. Inside brackets, a sign with a space before it and none after starts a new element: `[1 -2]` has two, and `[1 - 2]` has one.
-5. Nothing is rounded: `0.1 + 0.2` is `0.3`.
+5. Nothing is rounded, when it's read or when it's written: `0.1 + 0.2` is `0.3`, and the literal of `1/3` is `[1/3]`.
 6. A range has every step that doesn't pass its end, and no other: `0:0.1:0.3` has four elements.
 7. A range over the size limit is refused before any of it is built.
 8. Two numbers are `==` just when they have the same value.
@@ -21,6 +22,10 @@ The ticket on parts and filler leaves these open. Each has the answer that the p
 12. A position outside the matrix is always refused, even if the other index is empty.
 13. A part or filler over the size limit is refused before any of it is built.
 14. A text that was accepted before names took arguments still gives the same matrix: `[v (2)]` is two blocks.
+15. A matrix's literal is one line, with every element in its own row and column.
+16. Equal matrices have the same literal, however they were typed.
+17. If I submit a matrix's literal unchanged, I never get a different matrix.
+18. Writing literals doesn't change which texts are accepted, or how numbers and messages print.
 
 ## Other rules
 - A sign starts an element only where the one before it is complete, so `[2 * -3]` is `[-6]`.
@@ -38,6 +43,9 @@ The ticket on parts and filler leaves these open. Each has the answer that the p
 - Text that's malformed anywhere is refused for that, unless it nests too deeply first. Otherwise the error is the first that's met, working from left to right and from the inside out.
 - A name with arguments is checked first, then their number, and then each in turn, before the next is worked out. An index's shape is checked before its positions, and the size limit after all the arguments.
 - An index may be 1x0, 0x1 or 0x0, but no other empty shape. Any 0x0 index counts as `[]`.
+- `max_number_bits` applies to the elements that a part copies. So if a caller's `A` holds a longer number, `A(:)` is refused, though `A` alone is accepted.
+- The `A` of `size(A)` is charged and held to the limits, as any expression is. Only a matrix that's indexed is let off, so `size` of a matrix over `max_elements` is refused.
+- Within an index, `end(1)` indexes the last position as a 1x1 matrix. A caller's `end` is never reached from there.
 - The arguments of filler and `size` aren't indexes, so an `end` in them belongs to the index around them, if there is one.
 - Every `[` or `(` is a level of nesting, even `[]` or the `(` of arguments, and the error points to the 65th.
 - Joining blocks costs no work, and each of a range's numbers counts as the longer of its start and its step.
