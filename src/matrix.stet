@@ -1,6 +1,7 @@
 // Rectangles of numbers, and the two ways to join them.
 
 import ./number { Number }
+import ./numerals { numeral }
 
 pub data Shape { rows: Size, columns: Size }
 
@@ -100,6 +101,16 @@ pub fn Matrix.transposed(self) -> Matrix {
     rows: List.filled_by(@width, column => @rows.map(row => row[column])),
     width: @rows.size,
   }
+}
+
+// Returns one line that `parse` reads as this matrix, such as [0.1 -2; 1/3 4e9].
+pub fn Matrix.literal(self) -> Text {
+  if is_nothing(@shape()) { return "[]" }
+  if @rows.is_empty() or @width == 0 {
+    return "zeros({numeral(Number.from_int(@rows.size))},{numeral(Number.from_int(@width))})"
+  }
+
+  "[{@rows.map(row => row.map(numeral).join(" ")).join("; ")}]"
 }
 
 // Where a block goes, in relation to the one before it.
