@@ -48,3 +48,14 @@ test "a caller's own zeros can't turn an empty matrix into another" {
     ..,
   }
 }
+
+test "the default limits read back the largest matrix of short numbers" {
+  matrix = parse("-(1:1e5)'/3")
+  expect parse(matrix.literal()) == matrix
+}
+
+test "a literal's signs cost work as any others do, so it can take more than its matrix did" {
+  limits = Limits { max_work: 1_000 }
+  literal = parse("ones(100,1)*-1e100", limits: limits).literal()
+  expect parse(literal, limits: limits) fails ParseError { problem: :too_much_work(_), .. }
+}

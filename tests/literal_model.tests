@@ -1,0 +1,140 @@
+// Compares `literal` with a plain model, and reads each literal back.
+
+import big { Integer, Nat }
+import matrixlit { Limits, Matrix, Number, parse }
+import ./fraction { Fraction, fraction, whole }
+
+// The model works a digit at a time, as one would on paper.
+fn model_number(value: Fraction) -> Text {
+  if value.top.is_zero() { return "0" }
+  if value.top.negative { return "-" + model_number(value.times(whole(-1))) }
+  if not has_decimal(value) {
+    one = Integer.from_int(1)
+    return "{model_number(fraction(value.top, one))}/{model_number(fraction(value.bottom, one))}"
+  }
+
+  is_tiny = is_below(value, whole(10_000).inverse())
+  if not is_tiny and is_below(value, whole(1_000_000_000)) { return long_division(value) }
+
+  var scaled = value, exponent = 0
+  while is_below(scaled, whole(1)) {
+    scaled = scaled.times(whole(10))
+    exponent -= 1
+  }
+
+  while not is_below(scaled, whole(10)) {
+    scaled = scaled.times(whole(10).inverse())
+    exponent += 1
+  }
+
+  "{long_division(scaled)}e{exponent}"
+}
+
+fn is_below(first: Fraction, second: Fraction) -> Bool { first.minus(second).top.negative }
+
+// Whether the denominator is made of just 2s and 5s.
+fn has_decimal(value: Fraction) -> Bool {
+  var rest = value.bottom
+  for factor in [2, 5] {
+    while rest.div_rem_floor(Integer.from_int(factor)) is some(division)
+        and division.remainder.is_zero() {
+      rest = division.quotient
+    }
+  }
+
+  rest.to_int() == 1
+}
+
+fn long_division(value: Fraction) -> Text {
+  var text = "", rest = value.top
+  loop {
+    division = rest.div_rem_floor(value.bottom) else panic("a zero denominator")
+    text.add("{division.quotient}")
+    if division.remainder.is_zero() { return text }
+    if not text.contains(".") { text.add(".") }
+    rest = division.remainder.mul_int(10)
+  }
+}
+
+fn model_literal(matrix: Matrix) -> Text {
+  shape = matrix.shape()
+  if shape.rows == 0 and shape.columns == 0 { return "[]" }
+  if shape.rows == 0 or shape.columns == 0 { return "zeros({shape.rows},{shape.columns})" }
+
+  var text = "["
+  for row in 0..shape.rows {
+    for column in 0..shape.columns {
+      if column > 0 { text.add(" ") } else if row > 0 { text.add("; ") }
+      number = matrix.at(row, column)
+      text.add(model_number(Fraction { top: number.numerator, bottom: number.denominator }))
+    }
+  }
+
+  text + "]"
+}
+
+// A literal is read back within the tightest limits on elements and bits that its matrix fits.
+fn check(matrix: Matrix) {
+  literal = matrix.literal()
+  expect literal == model_literal(matrix)
+
+  shape = matrix.shape()
+  limits = Limits {
+    max_elements: max(max(shape.rows, shape.columns), shape.rows * shape.columns),
+    max_number_bits: matrix.elements().map(number => number.bit_length()).max() else 64,
+  }
+
+  expect parse(literal, limits: limits) == matrix
+}
+
+fn ratio(top: Integer, bottom: Integer) -> Number {
+  Number.fraction(top, bottom) else panic("a zero denominator")
+}
+
+test "every small fraction is written as the model writes it" {
+  bottom = Integer.from_int(each(1..=130))
+  for top in -20..=20 {
+    check(Matrix.from_number(ratio(Integer.from_int(top), bottom)))
+  }
+}
+
+test "so are the numbers at and around each power of ten" {
+  power = "1e{each(-22..=22)}"
+  for factor in ["1", "9", "1.01", "(1-1e-20)", "(1+1e-20)", "2^-20", "5^-20", "3^-1"] {
+    check(parse("[1; -1]*{power}*{factor}"))
+  }
+}
+
+test "so is every small shape" { check(parse("eye({each(0..=3)}, {each(0..=3)}) - 0.25")) }
+
+type Limbs = List<u64> where it.size <= 3
+type Count = Int where 0 <= it <= 70
+type Side = Int where 1 <= it <= 3
+
+// Few random fractions have a decimal, so the denominator is made from its factors.
+data Element { is_negative: Bool, top: Limbs, tens: Count, twos: Count, fives: Count, other: u8? }
+
+fn number_of(element: Element) -> Number {
+  top = Integer.from_sign_and_magnitude(element.is_negative, Nat.from_limbs(element.top))
+  bottom = Integer.from_int(2).pow(element.twos).mul(Integer.from_int(5).pow(element.fives))
+  ratio(
+    top.mul(Integer.from_int(10).pow(element.tens)),
+    bottom.mul_int(Int(element.other else 0) + 1),
+  )
+}
+
+test "so is any matrix" (elements: [Element; 9], height: Side, width: Side) {
+  check(
+    Matrix.from_rows(
+      List.filled_by(
+        height,
+        row => List.filled_by(width, column => number_of(elements[row * width + column])),
+      )
+    )
+  )
+}
+
+test "the longest numbers that the default limits accept are read back within them" {
+  matrix = parse(each("2^-4095", "5^-1764", "3^-2584", "1e1233", "-1e-1233", "1-2^-4095", "2^4095"))
+  expect parse(matrix.literal()) == matrix
+}
