@@ -1,0 +1,58 @@
+// How a number has to be written, for claims to compare the package's literals with.
+
+import big { power }
+import ./decimals { decimal_value }
+import ./ratio { reduced }
+
+// Whether `word` is top/bottom, with any minus sign first. It's a fraction only if no decimal is.
+pub spec fn is_numeral_of(word: [u8], top: Int, bottom: Int) -> Bool {
+  opaque
+
+  if word.size == 0 or (word[0] == '-') != (top < 0) { return false }
+  (above, below) = word[Int(top < 0)..].cut('/')
+  match below {
+    none => is_decimal_of(above, top.abs(), bottom)
+    some(divisor) => is_decimal_of(above, top.abs(), 1)
+      and is_decimal_of(divisor, bottom, 1)
+      and has_no_decimal(top.abs(), bottom)
+  }
+}
+
+pub spec fn has_no_decimal(top: Int, bottom: Int) -> Bool {
+  bottom > 0 and every places: Size { top * power(10, places) % bottom != 0 }
+}
+
+// Whether `word` is read as exactly top/bottom, and has an exponent just if that calls for one.
+pub spec fn is_decimal_of(word: [u8], top: Int, bottom: Int) -> Bool {
+  opaque
+
+  (mantissa, exponent) = word.cut('e')
+  is_utf8(word)
+    and decimal_value(word) == reduced(top, bottom)
+    and is_plain(mantissa)
+    and (exponent is not none) == takes_exponent(top, bottom)
+    and if exponent is some(digits) {
+      has_one_digit_first(mantissa) and digits == signed_decimal(parsed_int(digits) else 0)
+    }
+}
+
+pub spec fn takes_exponent(top: Int, bottom: Int) -> Bool {
+  top != 0 and (top * 10_000 < bottom or top >= 1_000_000_000 * bottom)
+}
+
+// A point has a digit on each side, and no zeros pad either end.
+pub spec fn is_plain(word: [u8]) -> Bool {
+  (whole, after_point) = word.cut('.')
+  are_digits(whole)
+    and (whole.size == 1 or whole[0] != '0')
+    and if after_point is some(places) { are_digits(places) and places[places.size - 1] != '0' }
+}
+
+pub spec fn has_one_digit_first(mantissa: [u8]) -> Bool {
+  whole = mantissa.cut('.').0
+  whole.size == 1 and whole[0] is '1'..='9'
+}
+
+pub spec fn are_digits(word: [u8]) -> Bool {
+  word.size > 0 and every byte in word { byte is '0'..='9' }
+}
