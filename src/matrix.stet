@@ -1,7 +1,10 @@
 // Rectangles of numbers, and the two ways to join them.
 
+part proofs/matrix
+
 import ./number { Number }
 import ./numerals { numeral }
+import ./writing { between, is_literal_of, is_row_of }
 
 pub data Shape { rows: Size, columns: Size }
 
@@ -103,14 +106,40 @@ pub fn Matrix.transposed(self) -> Matrix {
   }
 }
 
-// Returns one line that `parse` reads as this matrix, such as [0.1 -2; 1/3 4e9].
+// Returns this matrix as one line that people can edit, such as [0.1 -2; 1/3 4e9]. Nothing is
+// rounded, so `parse` gives the same matrix back, if its limits allow.
 pub fn Matrix.literal(self) -> Text {
+  claim is_literal_of(result, self)
+  claim not result.has('\n') and not result.has('\r')
+  claim terminates
+
   if is_nothing(@shape()) { return "[]" }
   if @rows.is_empty() or @width == 0 {
-    return "zeros({numeral(Number.from_int(@rows.size))},{numeral(Number.from_int(@width))})"
+    rows = numeral(Number.from_int(@rows.size))
+    columns = numeral(Number.from_int(@width))
+    proof cut_join(rows, ',', columns)
+    prove between("zeros(" + rows.bytes + "," + columns.bytes + ")", "zeros(", ")")
+      == some(rows.bytes + "," + columns.bytes)
+    return "zeros({rows},{columns})"
   }
 
-  "[{@rows.map(row => row.map(numeral).join(" ")).join("; ")}]"
+  lines = @rows.map(row_literal)
+  proof rows_come_apart(lines)
+  inside = lines.join("; ")
+  prove between("[" + inside.bytes + "]", "[", "]") == some(inside.bytes)
+  "[{inside}]"
+}
+
+fn row_literal(row: [Number]) -> Text {
+  claim if row.size > 0 { is_row_of(result, row) and is_one_row(result) }
+
+  words = row.map(numeral)
+  proof if row.size > 0 { words_come_apart(words) }
+  words.join(" ")
+}
+
+pub proof fn equal_matrices_have_one_literal(first: Matrix, second: Matrix) {
+  claim if first == second { first.literal() == second.literal() }
 }
 
 // Where a block goes, in relation to the one before it.

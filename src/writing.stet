@@ -1,8 +1,44 @@
-// How a number has to be written, for claims to compare the package's literals with.
+// How a matrix and its numbers have to be written, for claims to compare the package's literals
+// with.
 
 import big { power }
 import ./decimals { decimal_value }
+import ./matrix { Matrix }
+import ./number { Number }
 import ./ratio { reduced }
+
+// Whether `text` is the literal of `matrix`, with each element in its own row and column.
+pub spec fn is_literal_of(text: [u8], matrix: Matrix) -> Bool {
+  height = matrix.rows.size
+  if height == 0 and matrix.width == 0 { return text == "[]" }
+  if height == 0 or matrix.width == 0 {
+    return between(text, "zeros(", ")") is some(sizes)
+      and sizes.cut(',') is (rows, some(columns))
+      and is_numeral_of(rows, height, 1)
+      and is_numeral_of(columns, matrix.width, 1)
+  }
+
+  inside = between(text, "[", "]") else return false
+  lines = inside.text_parts("; ")
+  lines.size == height and every index, line in lines { is_row_of(line, matrix.rows[index]) }
+}
+
+pub spec fn is_row_of(text: [u8], row: [Number]) -> Bool {
+  opaque
+
+  words = text.parts(' ')
+  words.size == row.size
+    and every index, word in words { is_numeral_of(word, row[index].top(), row[index].bottom()) }
+}
+
+pub spec fn between(text: [u8], open: [u8], close: [u8]) -> [u8]? {
+  end = text.size - close.size
+  if open.size <= end and text[..open.size] == open and text[end..] == close {
+    text[open.size..end]
+  } else {
+    none
+  }
+}
 
 // Whether `word` is top/bottom, with any minus sign first. It's a fraction only if no decimal is.
 pub spec fn is_numeral_of(word: [u8], top: Int, bottom: Int) -> Bool {

@@ -36,6 +36,11 @@ expect literal_of("[1/3 -4/6; 0.1/7 3/3]") == "[1/3 -2/3; 1/70 1]"
 expect literal_of("[1e-12/3 -1e12/7]") == "[1/3e12 -1e12/7]"
 expect literal_of("2^-40") == "[9.094947017729282379150390625e-13]"
 
+test "equal matrices have the same literal, however they were typed" {
+  text = each("[0,.5,1]", "0:1/2:1", "[-0 50e-2 1.00]", "[0; 3; 6]'/6", "(A(1,:) - 1)*2^-1")
+  expect literal_of(text) == "[0 0.5 1]"
+}
+
 test "the sizes of filler are written as other numbers are" {
   limits = Limits { max_elements: 1 << 56, max_work: 1 << 56 }
   expect parse("ones(0,1000000000)", limits: limits).literal() == "zeros(0,1e9)"
