@@ -4,7 +4,7 @@ part proofs/matrix
 
 import ./number { Number }
 import ./numerals { numeral }
-import ./writing { between, is_literal_of, is_row_of }
+import ./writing { is_literal_of, is_row_of }
 
 pub data Shape { rows: Size, columns: Size }
 
@@ -118,16 +118,12 @@ pub fn Matrix.literal(self) -> Text {
     rows = numeral(Number.from_int(@rows.size))
     columns = numeral(Number.from_int(@width))
     proof cut_join(rows, ',', columns)
-    prove between("zeros(" + rows.bytes + "," + columns.bytes + ")", "zeros(", ")")
-      == some(rows.bytes + "," + columns.bytes)
     return "zeros({rows},{columns})"
   }
 
   lines = @rows.map(row_literal)
   proof rows_come_apart(lines)
-  inside = lines.join("; ")
-  prove between("[" + inside.bytes + "]", "[", "]") == some(inside.bytes)
-  "[{inside}]"
+  "[{lines.join("; ")}]"
 }
 
 fn row_literal(row: [Number]) -> Text {

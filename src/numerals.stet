@@ -7,8 +7,7 @@ import ./decimals { decimal_value }
 import ./number { Number }
 import ./ratio { equal_fractions, reduced }
 import ./writing {
-  are_digits, has_no_decimal, has_one_digit_first, is_decimal_of, is_numeral_of, is_plain,
-  takes_exponent,
+  are_digits, has_one_digit_first, is_decimal_of, is_numeral_of, is_plain, takes_exponent,
 }
 
 // Returns `number` as a decimal. If that would never end, it's a fraction, so nothing is rounded.
@@ -21,7 +20,6 @@ pub fn numeral(number: Number) -> Text {
   sign = if number.numerator.negative { "-" } else { "" }
   top = number.numerator.magnitude
   bottom = number.denominator.magnitude
-  prove top.value() == number.top().abs() and bottom.value() == number.bottom()
   proof minus_is_below_zero(number.numerator)
 
   // Each place cancels a 2 and a 5 in the denominator, which has fewer of either than it has bits.
@@ -37,7 +35,6 @@ pub fn numeral(number: Number) -> Text {
       top.value(),
       bottom.value(),
     )
-    proof signed_decimal_is_numeral(sign, word, number.top(), number.bottom())
     return sign + word
   }
 
@@ -45,10 +42,7 @@ pub fn numeral(number: Number) -> Text {
     enough_places(top.value(), bottom.value(), places, more)
   }
 
-  above = write_decimal(top, 0)
-  below = write_decimal(bottom, 0)
-  proof fraction_is_numeral(sign, above, below, number.top(), number.bottom())
-  "{sign}{above}/{below}"
+  "{sign}{write_decimal(top, 0)}/{write_decimal(bottom, 0)}"
 }
 
 // Writes significand / 10^places.
@@ -66,11 +60,7 @@ fn write_decimal(significand: Nat, places: Size) -> Text {
   exponent = digits.size - 1 - places
   proof digits_of(significand.value())
   proof exponent_decides(significand.value(), digits.size, places)
-  if -4 <= exponent < 9 {
-    plain = with_point(digits, places)
-    proof plain_is_decimal(plain, significand.value(), places)
-    return plain
-  }
+  if -4 <= exponent < 9 { return with_point(digits, places) }
 
   mantissa = with_point(digits, digits.size - 1)
   proof scientific_is_decimal(mantissa, exponent, significand.value(), places)

@@ -1,5 +1,4 @@
-// How a matrix and its numbers have to be written, for claims to compare the package's literals
-// with.
+// How a matrix and its numbers have to be written, for claims to compare literals with.
 
 import big { power }
 import ./decimals { decimal_value }
@@ -31,7 +30,7 @@ pub spec fn is_row_of(text: [u8], row: [Number]) -> Bool {
     and every index, word in words { is_numeral_of(word, row[index].top(), row[index].bottom()) }
 }
 
-pub spec fn between(text: [u8], open: [u8], close: [u8]) -> [u8]? {
+spec fn between(text: [u8], open: [u8], close: [u8]) -> [u8]? {
   end = text.size - close.size
   if open.size <= end and text[..open.size] == open and text[end..] == close {
     text[open.size..end]
@@ -54,7 +53,7 @@ pub spec fn is_numeral_of(word: [u8], top: Int, bottom: Int) -> Bool {
   }
 }
 
-pub spec fn has_no_decimal(top: Int, bottom: Int) -> Bool {
+spec fn has_no_decimal(top: Int, bottom: Int) -> Bool {
   bottom > 0 and every places: Size { top * power(10, places) % bottom != 0 }
 }
 

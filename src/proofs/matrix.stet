@@ -18,7 +18,6 @@ proof fn words_come_apart(words: [Text]) {
 
   front = words[..words.size - 1]
   if words.size > 1 { words_come_apart(front) }
-  parts_join(front.join(" "), ' ', words[words.size - 1])
 }
 
 proof fn rows_come_apart(lines: [Text]) {
@@ -32,10 +31,5 @@ proof fn rows_come_apart(lines: [Text]) {
   claim every index, line in lines { text.text_parts("; ")[index] == line }
 
   front = lines[..lines.size - 1]
-  last = lines[lines.size - 1]
-  prove last.bytes.text_parts("; ") == [last.bytes]
-  if lines.size > 1 {
-    rows_come_apart(front)
-    text_parts_join(front.join("; "), "; ", last)
-  }
+  if lines.size > 1 { rows_come_apart(front) }
 }

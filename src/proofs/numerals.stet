@@ -25,10 +25,7 @@ proof fn digits_join(front: [u8], back: [u8]) {
   claim value_of_digits(front + back, 10)
     == value_of_digits(front, 10) * power(10, back.size) + value_of_digits(back, 10)
 
-  if back.size > 0 {
-    digits_join(front, back[..back.size - 1])
-    prove (front + back)[..front.size + back.size - 1] == front + back[..back.size - 1]
-  }
+  if back.size > 0 { digits_join(front, back[..back.size - 1]) }
 }
 
 proof fn only_zeros(digits: [u8]) {
@@ -55,7 +52,6 @@ proof fn digits_of(value: Int) {
   claim are_digits(digits) and digits[0] != '0' and value_of_digits(digits, 10) == value
   claim power(10, digits.size - 1) <= value < power(10, digits.size)
 
-  decimal_back(value)
   if value >= 10 { digits_of(value / 10) }
 }
 
@@ -63,33 +59,18 @@ proof fn digits_of(value: Int) {
 proof fn compare_with_power(value: Int, size: Int, exponent: Int) {
   require size >= 1, exponent >= 0, power(10, size - 1) <= value < power(10, size)
   claim (value < power(10, exponent)) == (size <= exponent)
-
-  if size <= exponent {
-    exponents_add(10, size, exponent - size)
-  } else {
-    exponents_add(10, exponent, size - 1 - exponent)
-  }
 }
 
 proof fn exponent_decides(value: Int, size: Int, places: Int) {
   require size >= 1, places >= 0, power(10, size - 1) <= value < power(10, size)
   claim takes_exponent(value, power(10, places)) == not (-4 <= size - 1 - places < 9)
 
-  prove power(10, 4) == 10_000 by { unfold power(10, 4) 5 }
-  prove power(10, 9) == 1_000_000_000 by { unfold power(10, 9) 10 }
-
-  exponents_add(10, 4, size - 1)
-  exponents_add(10, 4, size)
-  exponents_add(10, 9, places)
-  compare_with_power(value * 10_000, size + 4, places)
   compare_with_power(value, size, places + 9)
 }
 
 proof fn plain_bytes(word: [u8]) {
   require is_plain(word)
   claim word.size > 0 and every byte in word { byte is '0'..='9' | '.' }
-
-  cut_is(word, '.')
 }
 
 proof fn already_lowercase(word: Str) {
@@ -129,9 +110,7 @@ proof fn plain_is_decimal(word: Str, significand: Int, places: Int) {
   fraction = after_point else ""
   same_shift(value_of_digits(whole + fraction, 10), -fraction.size, places - fraction.size, places)
   prove decimal_value(word) == reduced(significand, power(10, places)) by {
-    prove word.lower_ascii().cut('e').0 == word.bytes and word.lower_ascii().cut('e').1 is none
     prove parsed_int("0") == 0
-    unfold decimal_value(word)
   }
 }
 
@@ -143,20 +122,12 @@ proof fn scientific_is_decimal(mantissa: Str, exponent: Int, significand: Int, p
   spec word = mantissa.bytes + ['e'] + signed_decimal(exponent)
   claim is_decimal_of(word, significand, power(10, places)) and is_unsigned_word(word)
 
-  plain_bytes(mantissa)
-  if exponent != 0 { digits_of(exponent.abs()) }
-  prove is_unsigned_word(word)
-  prove is_utf8(word)
   already_lowercase(word)
   cut_join(mantissa, 'e', signed_decimal(exponent))
-  int_reads_back(exponent, 0)
   (whole, after_point) = mantissa.cut('.')
   fraction = after_point else ""
   written = exponent - fraction.size
   same_shift(value_of_digits(whole + fraction, 10), written, written + places, places)
-  prove decimal_value(word) == reduced(significand, power(10, places)) by {
-    unfold decimal_value(word)
-  }
 }
 
 proof fn same_value(word: [u8], top: Int, bottom: Int, other_top: Int, other_bottom: Int) {
@@ -166,34 +137,7 @@ proof fn same_value(word: [u8], top: Int, bottom: Int, other_top: Int, other_bot
 
   equal_fractions(top, bottom, other_top, other_bottom)
   prove (top == 0) == (other_top == 0)
-  prove (top * 10_000 < bottom) == (other_top * 10_000 < other_bottom)
   prove (top >= 1_000_000_000 * bottom) == (other_top >= 1_000_000_000 * other_bottom)
-  unfold is_decimal_of(word, top, bottom)
-  unfold is_decimal_of(word, other_top, other_bottom)
-}
-
-proof fn signed_decimal_is_numeral(sign: [u8], word: [u8], top: Int, bottom: Int) {
-  require sign == if top < 0 { "-" } else { "" }
-  require is_unsigned_word(word), is_decimal_of(word, top.abs(), bottom)
-  claim is_numeral_of(sign + word, top, bottom)
-
-  prove (sign + word)[Int(top < 0)..] == word
-
-  cut_join(word, '/', "")
-  unfold is_numeral_of(sign + word, top, bottom)
-}
-
-proof fn fraction_is_numeral(sign: [u8], above: [u8], below: [u8], top: Int, bottom: Int) {
-  require sign == if top < 0 { "-" } else { "" }
-  require is_unsigned_word(above), is_decimal_of(above, top.abs(), 1)
-  require is_decimal_of(below, bottom, 1), has_no_decimal(top.abs(), bottom)
-
-  spec word = sign + above + ['/'] + below
-  claim is_numeral_of(word, top, bottom)
-
-  prove word[Int(top < 0)..] == above + ['/'] + below
-  cut_join(above, '/', below)
-  unfold is_numeral_of(word, top, bottom)
 }
 
 // If top/bottom has a decimal with `more` places, then it has one with `places`.
@@ -202,25 +146,17 @@ proof fn enough_places(top: Int, bottom: Int, places: Int, more: Int) {
   require top >= 0, places >= 0, more >= 0, 0 < bottom < power(2, places + 1)
   claim if top * power(10, more) % bottom == 0 { top * power(10, places) % bottom == 0 }
 
-  if top * power(10, more) % bottom == 0 {
+  if more > 0 and top * power(10, more) % bottom == 0 {
     times = top * power(10, more) / bottom
-    prove top * power(10, more) == times * bottom
-    if more == 0 {
-      is_multiple(top * power(10, places), bottom, times * power(10, places))
-    } else if bottom % 2 == 0 or bottom % 5 == 0 {
+    if bottom % 2 == 0 or bottom % 5 == 0 {
       // One place cancels this factor, and leaves a denominator with a bit less.
       factor = if bottom % 2 == 0 { 2 } else { 5 }
       rest = bottom / factor
-      prove bottom == rest * factor and places >= 1
       is_multiple(top * power(10, more), rest, times * factor)
       enough_places(top, rest, places - 1, more)
-      shorter = top * power(10, places - 1) / rest
-      prove top * power(10, places - 1) == shorter * rest
-      is_multiple(top * power(10, places), bottom, shorter * (10 / factor))
     } else {
       // The last place cancels nothing, so it isn't needed.
       last_digit(times, bottom, top * power(10, more - 1))
-      is_multiple(top * power(10, more - 1), bottom, times / 10)
       enough_places(top, bottom, places, more - 1)
     }
   }
