@@ -1,5 +1,5 @@
 # matrixlit
-A Stet package that parses matrices as people type them into calculators and forms, where `[1 -2]` has two elements and `[1 - 2]` has one. It joins nested blocks and ranges into one rectangle of exact fractions, or points to the two blocks whose sizes disagree.
+A Stet package that parses matrices as people type them into calculators and forms, where `[1 -2]` has two elements and `[1 - 2]` has one. It joins nested blocks and ranges into one rectangle of exact fractions, or points to the two blocks whose sizes disagree. It also writes a matrix back as a literal, for the user to edit.
 
 Add it with `stet add PATH_TO_THIS_FOLDER local/matrixlit`.
 
@@ -17,11 +17,13 @@ fn main() {
     }
 
     Console.print("{matrix.shape()}: {matrix.rows}")
+    Console.print(matrix.literal())
   }
 }
 ```
 ```text
 3x3: [[1, -2, 5], [3, 4, 6], [0, 1/10, 1/5]]
+[1 -2 5; 3 4 6; 0 0.1 0.2]
 line 1, column 5: this 1x1 block can't go below the 2x2 block at line 1, column 2: their widths differ
 [A; 7 - 8]
  ~  ^^^^^
@@ -78,7 +80,7 @@ An index is `:` alone, for every position, or a row, a column or `[]` of whole p
 
 | Type | What it has |
 |-|-|
-| `Matrix` | `shape()` with `rows` and `columns`, the elements as `rows` or as a flat `elements()`, `at(row, column)` counted from 0, `to_number()` and `transposed()`. Make one with `from_rows`, `from_row` or `from_number` |
+| `Matrix` | `shape()` with `rows` and `columns`, the elements as `rows` or as a flat `elements()`, `at(row, column)` counted from 0, `to_number()`, `transposed()` and `literal()`. Make one with `from_rows`, `from_row` or `from_number` |
 | `Number` | `numerator` and `denominator` in lowest terms, `to_int()`, `to_float()`, `add`, `sub`, `mul`, `div` and `neg`. Make one with `from_int`, or from `big.Integer`s with `from_integer` or `fraction` |
 | `ParseError` | A `problem` to match on, such as `:blocks_disagree(direction, first, second)`, where each block has a `span` and a `shape`. `spans()` says what to highlight, and `underline(text)` draws it. src/errors.stet lists the problems |
 
@@ -94,6 +96,22 @@ A matrix that's only indexed isn't charged or held to the limits, so picking one
 
 `max_work` limits memory even if the other limits are lifted, but only `max_number_bits` keeps arithmetic quick. Reducing a fraction takes time with the square of its length, so with no limit on bits, `(2/3)^1e99` runs for over a minute.
 
+### Writing a literal
+`matrix.literal()` returns one line to put back in a text box. It never fails, and equal matrices have the same literal.
+
+| The matrix of | Has the literal | Because |
+|-|-|-|
+| `[1, -2; 3, 4]` | `[1 -2; 3 4]` | A space separates elements, and `; ` separates rows |
+| `7` | `[7]` | A 1x1 matrix has its brackets too |
+| `zeros(0)`, `ones(0,3)` | `[]`, `zeros(0,3)` | Any empty matrix but 0x0 is written as filler |
+| `[.5 2. +1.50 -0 -1/8]` | `[0.5 2 1.5 0 -0.125]` | Numbers are decimals, with a digit on each side of a point, and no `+` or spare zeros |
+| `[1e-4 0.00009 47e8]` | `[0.0001 9e-5 4.7e9]` | Apart from 0, a number takes an exponent if it's below 0.0001 or at least 1,000,000,000, ignoring its sign |
+| `[2/6 1e-12/3]` | `[1/3 1/3e12]` | Nothing is rounded, so a number whose decimal never ends is a fraction of two whole numbers |
+
+`parse` reads a literal back as the same matrix, but holds it to the limits like any other text. Signs and `/` cost work, so the literal of a large matrix of long numbers may need a higher `max_work` than the matrix did. An empty matrix's `zeros(0,3)` is refused if your `names` has a `zeros`.
+
+`Limits` doesn't apply to writing, and a literal can be far longer than the text that made its matrix: `2^-4095` has 2,863 digits. Of the matrices that we tried within the default limits, the worst took about 2 seconds to write, or gave 61 MB of text.
+
 ## What's proved, and what's tested
 These are proved for every input:
 - Every matrix is a rectangle, and the one that `parse` returns has no more rows, columns or elements than `max_elements`, or than `max_work`.
@@ -105,9 +123,11 @@ These are proved for every input:
 - Filler and `size` give just the matrices that are described above. No part or filler is built unless its shape is within `max_elements`.
 - Tokens that have a meaning within `max_elements` aren't refused, except for the limits on bits, work and nesting.
 - `add`, `sub`, `mul`, `div` and `neg` are exact. Numbers are in lowest terms, so `==` compares their values.
-- `parse` always ends, and never indexes out of bounds or overflows unchecked.
+- A matrix's literal is one line, laid out as above, with each element in its own row and column. Matrices that are `==` have the same literal.
+- Each number in a literal has exactly its element's value, in the form that's given above. It's a fraction only if no decimal has that value.
+- `parse` and `literal` always end, and never index out of bounds or overflow unchecked.
 
-What tokens mean is written out, apart from the code, in `spaced` (src/spacing.stet), src/grammar.stet, src/meaning.stet, src/grid.stet and src/selection.stet. The proofs show that the code agrees with those, and can't show that they say what you expect.
+What tokens mean is written out, apart from the code, in `spaced` (src/spacing.stet), src/grammar.stet, src/meaning.stet, src/grid.stet and src/selection.stet, and how a literal is written in src/writing.stet. The proofs show that the code agrees with those, and can't show that they say what you expect.
 
 Two of the proofs assume that the gcd of the `big` library is right, which is only tested: that numbers are in lowest terms, and that a whole exponent, position or size such as `4/2` isn't refused as a fraction. No value that's returned depends on it.
 
@@ -120,6 +140,7 @@ These are only tested:
 - That a matrix isn't copied or charged for being indexed, and exactly what a part or filler costs.
 - Lines and columns, the messages, `underline` and an error's own `span`, such as which index or argument it points to.
 - Which syntax error is reported, and which of a division by zero, a fractional exponent and a step of 0. So are the name, count, shape and limit in an error about a name or a size, and what a bad argument should have been.
+- That `parse` reads a whole literal back as its matrix. The proofs read each of its numbers by itself.
 - `to_int`, `to_float`, `elements` and how a number prints.
 
-The tests compare `parse` with a plain model of the notation (tests/model.tests), which shares no code with the package but `big`. They try every operator on every pair of small shapes, every spacing around a sign, many pairs of indexes on every shape up to 3x3, and generated literals, whole and damaged. The model has no limit on work or nesting, so those are tested at their exact bounds, and with the other limits lifted. There's been no comparison with MATLAB or Octave.
+The tests compare `parse` with a plain model of the notation (tests/model.tests), which shares no code with the package but `big`. They try every operator on every pair of small shapes, every spacing around a sign, many pairs of indexes on every shape up to 3x3, and generated literals, whole and damaged. The model has no limit on work or nesting, so those are tested at their exact bounds, and with the other limits lifted. Literals are compared with a model of their own (tests/literal_model.tests), and each is parsed again. There's been no comparison with MATLAB or Octave.
