@@ -41,10 +41,12 @@ test "equal matrices have the same literal, however they were typed" {
   expect literal_of(text) == "[0 0.5 1]"
 }
 
-test "the sizes of filler are written as other numbers are" {
-  limits = Limits { max_elements: 1 << 56, max_work: 1 << 56 }
-  expect parse("ones(0,1000000000)", limits: limits).literal() == "zeros(0,1e9)"
-}
+// This is made with no limits, so it's a constant, whose text `--thorough` doesn't damage.
+const wide: Matrix =
+  parse("ones(0,1000000000)", limits: Limits { max_elements: 1 << 56, max_work: 1 << 56 })
+
+// The sizes of filler are written as other numbers are.
+expect wide.literal() == "zeros(0,1e9)"
 
 test "a caller's own zeros can't turn an empty matrix into another" {
   names: Map<Text, Matrix> = Map.of_pairs([("zeros", parse("ones(3)"))])
