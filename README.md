@@ -115,31 +115,35 @@ A matrix that's only indexed isn't charged or held to the limits, so picking one
 ## What's proved, and what's tested
 These are proved for every input:
 - Every matrix is a rectangle, and the one that `parse` returns has no more rows, columns or elements than `max_elements`, or than `max_work`.
-- The text is cut into tokens with nothing left out but spaces and continuations. Directly inside brackets, a sign that follows a value starts a new element just when it has a space before it and none after.
-- `parse` returns just the matrix that those tokens mean, with nothing rounded. That covers precedence, decimals, names, transposes, powers and every operator on whole matrices.
+- Nothing in the text is skipped but spaces and continuations. Directly inside brackets, a sign that follows a value starts a new element just when it has a space before it and none after.
+- `parse` returns just the matrix that the text means, with nothing rounded. That covers precedence, decimals, names, transposes, powers and every operator on whole matrices.
 - The blocks that are joined are the ones that were typed, in their order, with nothing padded or dropped. If they don't fit, the error has the place and shape of the first that doesn't, and of the nearest before it that isn't 0x0.
 - A range has exactly the steps from its typed start that don't pass its typed end, and `parse` never expands one whose count is over `max_elements`.
 - A part has exactly the elements that its indexes name, in their order, and in the shape that's given above. A position that's fractional or outside the matrix is always refused, and the error has the first such position and the matrix's shape.
 - Filler and `size` give just the matrices that are described above. No part or filler is built unless its shape is within `max_elements`.
-- Tokens that have a meaning within `max_elements` aren't refused, except for the limits on bits, work and nesting.
-- `add`, `sub`, `mul`, `div` and `neg` are exact. Numbers are in lowest terms, so `==` compares their values.
+- A valid expression that has a value within `max_elements` can be refused only for `max_number_bits`, `max_work` or nesting. That it's really over that limit is only tested.
+- `add`, `sub`, `mul`, `div` and `neg` are exact. Numbers are in lowest terms, so `==` compares their values (but see the gcd, below).
 - A matrix's literal is one line, laid out as above, with each element in its own row and column. Matrices that are `==` have the same literal.
 - Each number in a literal has exactly its element's value, in the form that's given above. It's a fraction only if no decimal has that value.
-- `parse` and `literal` always end, and never index out of bounds or overflow unchecked.
+- `parse` and `literal` always end, though the proof doesn't say how soon.
 
-What tokens mean is written out, apart from the code, in `spaced` (src/spacing.stet), src/grammar.stet, src/meaning.stet, src/grid.stet and src/selection.stet, and how a literal is written in src/writing.stet. The proofs show that the code agrees with those, and can't show that they say what you expect.
+What a text means is written out, apart from the code, in `spaced` (src/spacing.stet), src/grammar.stet, src/meaning.stet, src/grid.stet and src/selection.stet, and how a literal is written in src/writing.stet. The proofs show that the code agrees with those, and can't show that they say what you expect.
 
-Two of the proofs assume that the gcd of the `big` library is right, which is only tested: that numbers are in lowest terms, and that a whole exponent, position or size such as `4/2` isn't refused as a fraction. No value that's returned depends on it.
+Fractions are reduced by the gcd of the `big` library, which is only tested. Its answer is checked on every call to divide both parts, so a wrong one can't change a number's value. But these rules hold only if it finds the greatest factor:
+- Numbers are in lowest terms. So equal values are `==`, and have the same literal, however they were typed.
+- A whole exponent, position or size, such as `4/2`, isn't refused as a fraction.
 
-A few internal assumptions are checked at run time, and would panic. One is that the factor which reduces a fraction divides both of its parts.
+It isn't proved that a call never panics. The package's own indexes are proved to be in bounds, but the check on the gcd, and a few other internal checks, would panic if they failed.
 
 These are only tested:
-- Where a number or a name ends, as in `1./A` and `1e-3`, and that the lexer refuses no valid text.
-- When the limits on bits, work and nesting refuse a literal. The proofs allow those refusals for any text.
-- That no number is longer than `max_number_bits`, and how much memory a call takes.
+- Where a number or a name ends, as in `1./A` and `1e-3`. The rules above take that as given. It's also only tested that no valid text is refused while it's being split into numbers, names and symbols.
+- When the limits on bits, work and nesting refuse a text. The proofs allow those refusals for any text, even in place of an error that's promised above.
+- That no number that's typed, worked out or picked is longer than `max_number_bits`. A longer one in your `names` gets through `A`, `-A`, `A'` and `[A A]`.
+- How much memory a call takes.
 - That a matrix isn't copied or charged for being indexed, and exactly what a part or filler costs.
-- Lines and columns, the messages, `underline` and an error's own `span`, such as which index or argument it points to.
-- Which syntax error is reported, and which of a division by zero, a fractional exponent and a step of 0. So are the name, count, shape and limit in an error about a name or a size, and what a bad argument should have been.
+- Lines and columns, the messages, `spans()`, `underline` and an error's own `span`, such as which index or argument it points to.
+- Which syntax error is reported, and that a division by zero, a fractional exponent and a step of 0 are told apart.
+- The name, count, shape and limit in an error about a name or a size, and what a bad argument should have been.
 - That `parse` reads a whole literal back as its matrix. The proofs read each of its numbers by itself.
 - `to_int`, `to_float`, `elements` and how a number prints.
 
