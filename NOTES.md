@@ -1,11 +1,7 @@
 # Notes
 
 ## Open questions
-The ticket on literals leaves these open. Each has the answer that the package gives today.
-- **How is a number written if its decimal never ends?** As a fraction in lowest terms with no spaces, such as `-1/3`. The ticket asks for decimals, but any decimal would round it, which rule 5 forbids.
-- **Do the two parts of such a fraction, and the sizes of filler, take exponents?** Yes, as any number does: `1/3e12` and `zeros(0,1e9)`.
-- **Must `parse` accept a literal within the limits that its matrix was made under?** No, since the ticket keeps every refusal as it is. Each sign and `/` costs work, so the default `max_work` accepts `ones(1e5,1)*-1e100` and refuses its literal.
-- **What if the caller has a matrix named `zeros`?** An empty matrix is still written as `zeros(0,3)`. With those names that's refused, for its position 0, and never read as another matrix.
+None.
 
 ## Rules that always hold
 1. Every matrix that I get back is a rectangle.
@@ -53,3 +49,7 @@ The ticket on literals leaves these open. Each has the answer that the package g
 - A typed number that's over both `max_number_bits` and the work that's left is refused for the tighter of the two.
 - `0^0` is 1.
 - A range with a third colon, as in `1:2:3:4`, is refused.
+- A number whose decimal never ends is written as a fraction in lowest terms with no spaces, such as `-1/3`.
+- The two parts of such a fraction, and the sizes of filler, take exponents as any number does: `1/3e12` and `zeros(0,1e9)`.
+- `parse` needn't accept a literal within the limits that its matrix was made under. The default `max_work` accepts `ones(1e5,1)*-1e100` and refuses its literal.
+- An empty matrix is written as `zeros(0,3)` even if the caller has a matrix named `zeros`. With those names that's refused, for its position 0, and never read as another matrix.
