@@ -1,0 +1,36 @@
+// Text that's pasted from other programs, and could be taken for another matrix.
+
+import matrixlit { Matrix, parse }
+import ./helpers { part }
+
+const names: Map<Text, Matrix> = Map.of_pairs([("A", parse("[1 2; 3 4]"))])
+
+// Returns the matrix's literal, or the text that a refusal points to and its message.
+fn outcome(text: Str) -> Text {
+  parse(text, names).literal() catch error { "<{part(text, error.span)}> {error}" }
+}
+
+const need_brackets = "rows need brackets around them"
+
+test "rows without brackets are refused at the first sign that starts one" {
+  expect outcome(each("1\n-2\n-3", "1 -2\n-3 -4", "[1 2]\n-[3 4]", "1\n- 2"))
+    == "<-> line 2, column 1: {need_brackets}"
+  expect outcome("1/0\n+2") == "<+> line 2, column 1: {need_brackets}"
+  expect outcome("12.5\r\n\r\n  -3.25") == "<-> line 3, column 3: {need_brackets}"
+  expect outcome("1 ...\n\n-2") == "<-> line 3, column 1: {need_brackets}"
+}
+
+test "any other line break ends a row in brackets, and is a space elsewhere" {
+  expect outcome("[1\n-2\n-3]") == "[1; -2; -3]"
+  expect outcome(each("(1\n-2)", "1 ...\n-2", "1 -\n2", "\n-1\n", "1 -2")) == "[-1]"
+  expect outcome("1 *\n-2") == "[-2]"
+  expect outcome(each("1\n*2", "A(end\n-1)")) == "[2]"
+}
+
+test "such a sign takes its turn with misplaced values and deep nesting" {
+  deep = "{"(".repeat(65)}1{")".repeat(65)}"
+  expect outcome("1\n-{each("2\n3", "", "[2", deep)}") == "<-> line 2, column 1: {need_brackets}"
+  expect outcome("1\n2\n-3") == "<2> line 2, column 1: expected an operator or the end of the text"
+  expect outcome("{deep}\n-2")
+    == "<(> line 1, column 65: brackets and parentheses can't nest more than 64 deep"
+}
