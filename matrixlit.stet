@@ -15,6 +15,7 @@ import ./src/meaning { Scope, literal_meaning }
 import ./src/number
 import ./src/parser { parse_tree }
 import ./src/range { Range }
+import ./src/spacing { starts_bare_row }
 
 pub type Number = number.Number
 pub type Matrix = matrix.Matrix
@@ -48,6 +49,12 @@ pub fn parse(text: Str, names: Map<Text, Matrix> = Map(), limits: Limits = Limit
     if tokenize(text) returns tokens {
       literal_meaning(text, tokens, scope) fails fault_of(problem)
     }
+  }
+
+  // Rows that were pasted without their brackets are never added up.
+  claim if succeeds {
+    tokenize(text) returns tokens
+      and every index in 0..tokens.size { not starts_bare_row(tokens, index) }
   }
 
   claim terminates

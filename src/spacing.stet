@@ -86,6 +86,28 @@ spec fn is_new_element(tokens: [Token], index: Int) -> Bool {
   follows_value and has_space_before and (is_value or (is_sign and not has_space_after))
 }
 
+// Whether the token at `index` is a sign that starts a line below a complete value, outside all
+// brackets and parentheses. A line break that's continued isn't a token, so it doesn't count.
+pub spec fn starts_bare_row(tokens: [Token], index: Int) -> Bool {
+  0 < index < tokens.size
+    and tokens[index].kind is :plus | :minus
+    and tokens[index - 1].kind is :line_break
+    and is_after_value(tokens, index)
+    and enclosure(tokens, index, 0) is none
+}
+
+// Whether a complete value comes before `index`, with only line breaks between them.
+spec fn is_after_value(tokens: [Token], index: Int) -> Bool {
+  decreases index
+
+  if not (0 < index <= tokens.size) { return false }
+  match tokens[index - 1].kind {
+    :number | :name | :quote | :close_bracket | :close_parenthesis => true
+    :line_break => is_after_value(tokens, index - 1)
+    else => false
+  }
+}
+
 // Looks back from `index` for the [ or ( that's still open there, skipping the innermost `outward`.
 spec fn enclosure(tokens: [Token], index: Int, outward: Int) -> Kind? {
   decreases index

@@ -142,6 +142,19 @@ test "any three fragments agree with the model" {
   compare(runs.map(run => "[3{run}]"), roomy)
 }
 
+const line_endings: List<Text> = [
+  "\n", "\r\n", " \n\n\t", "...\n", " ... \r\n ", " ...\n\n", "\n...\n",
+]
+
+test "lines agree with the model, whatever ends one and starts the next, in any enclosure" {
+  around = each("~", "[~]", "(~)", "A(~)", "[(~)]", "([~])", "[1]*~", "(1):~", "\n~\n")
+  ending = each(line_endings)
+  aboves = ["", "3", "3.", "A", "A'", "[3]", "(3)", "A(3)", "3*", "3-", "3:", "3^", "3,", "3;"]
+  belows = ["", "2", "-2", "+2", "- 2", "--2", "-", "*2", ":2", "'", "(1)", "-[2]", "2-1"]
+  texts = aboves.flat_map(above => belows.map(below => "{above}{ending}{below}"))
+  compare(texts.map(text => around.replace("~", text)), roomy)
+}
+
 const call_fragments: List<Text> = [
   "1", "end", "A", "eye", "(1)", " ", "-", "'", ":", ",", ";", "\n", "...\n", "[", "]", "(", ")",
 ]

@@ -54,11 +54,23 @@ fn Reader.range(edit self) -> Piece {
 fn Reader.sum(edit self) -> Piece {
   var left = @product()
   while not @is_at_new_element() and @eat_any(["+", "-"]) is some(operator) {
+    if @has_line_break_since(left.end) and not @is_enclosed() { fail Malformed {} }
     right = @product()
     left = @apply(operator, left, right)
   }
 
   left
+}
+
+// A line break that's continued doesn't count.
+fn Reader.has_line_break_since(self, from: Int) -> Bool {
+  lines = @text[from..@at].split('\n').list()
+  lines[..lines.size - 1].any(line => not line.contains("..."))
+}
+
+fn Reader.is_enclosed(self) -> Bool {
+  before = @text[..@at]
+  before.count("[") + before.count("(") > before.count("]") + before.count(")")
 }
 
 // Inside brackets, a sign with a space before it and none after starts a new element.
