@@ -17,11 +17,12 @@ None.
 11. A part has exactly the elements that its indexes name, in their order.
 12. A position outside the matrix is always refused, even if the other index is empty.
 13. A part or filler over the size limit is refused before any of it is built.
-14. A text that was accepted before names took arguments still gives the same matrix: `[v (2)]` is two blocks.
+14. A text that was accepted before names took arguments still gives the same matrix, unless rule 19 refuses it: `[v (2)]` is two blocks.
 15. A matrix's literal is one line, with every element in its own row and column.
 16. Equal matrices have the same literal, however they were typed.
 17. If I submit a matrix's literal unchanged, I never get a different matrix.
 18. Writing literals doesn't change which texts are accepted, or how numbers and messages print.
+19. Outside brackets and parentheses, a sign that starts a line never adds to or subtracts from the lines above, unless I continue them with `...`.
 
 ## Other rules
 - A sign starts an element only where the one before it is complete, so `[2 * -3]` is `[-6]`.
@@ -32,7 +33,8 @@ None.
 - A number's work grows with its length, and not with the square. So `max_work` doesn't limit time if `max_number_bits` is lifted.
 - A row may end with a comma, and a row with nothing written in it is skipped. A comma with no element before it is refused.
 - Values that touch, as in `[2A]` or `[A(1)(2)]`, are refused, and not read as two elements.
-- Outside brackets, and in parentheses, a line break is a space.
+- Outside brackets, and in parentheses, a line break is a space, unless rule 19 refuses the sign after it. A sign below an operator belongs to the operand, so the lines `1 *` and `-2` give `[-2]`.
+- A sign that rule 19 refuses is malformed text. A misplaced value before it is reported first, so the lines `1`, `2` and `-3` are refused at the `2`.
 - The text is ASCII. A space or a tab is a space, and a line ends with LF or CR LF.
 - A name is letters, digits and underscores, and doesn't start with a digit. Its case matters. Without arguments none is built in, apart from `end` within an index.
 - The two blocks in an error are the first that doesn't fit, and the nearest before it that isn't 0x0. When rows disagree, each block is a whole row, with any comma that ends it.

@@ -3,9 +3,9 @@
 import ./arithmetic { Operator }
 import ./errors { ParseError, Span, is_syntax, refusal }
 import ./grammar { Parsed }
-import ./lexer { Kind, Token, tokenize }
+import ./lexer { Kind, Token, are_cut_from, tokenize }
 import ./matrix { Direction }
-import ./spacing { resolve_spacing, spaced }
+import ./spacing { bare_row_needs_brackets, resolve_spacing, spaced, starts_bare_row }
 
 // How deep brackets and parentheses may nest. Each level takes room on the stack.
 pub const max_nesting = 64
@@ -78,6 +78,13 @@ spec fn Parser.has_read(self, tree: Expression, expected: Parsed?) -> Bool {
 
 // The tree that the spacing rule and the grammar give to `text`, if there's one.
 pub spec fn tree_of(text: Str, tokens: [Token]) -> Expression? {
+  // Rows without brackets have none.
+  claim every index in 0..tokens.size {
+    if are_cut_from(tokens, text) and starts_bare_row(tokens, index) { result is none }
+  } by {
+    bare_row_needs_brackets(text, tokens, index)
+  }
+
   parsed = try grammar.expression(text, spaced(tokens, tokens.size))
   if grammar.first_kind(parsed.rest) is :end { parsed.tree } else { none }
 }
@@ -98,6 +105,7 @@ pub fn parse_tree(text: Str) -> Expression fails ParseError {
     fail refusal(parser.last, :nested_too_deeply(max_nesting))
   }
 
+  if parser.eat(:line_break) { fail refusal(parser.next().span, :rows_need_brackets) }
   if parser.next().kind is not :end { fail refusal(parser.next().span, :expected(:end)) }
   tree
 }

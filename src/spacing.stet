@@ -1,10 +1,14 @@
 // Decides which spaces separate elements. It turns those into commas, so that the parser needn't
 // know about spacing at all.
 
-import ./errors { Span }
-import ./lexer { Kind, Token }
+part proofs/spacing
 
-// Also drops the line breaks that aren't directly inside brackets, where they're only spaces.
+import ./errors { Span }
+import ./grammar { depth_needed }
+import ./lexer { Kind, Token, are_cut_from }
+
+// Also drops the line breaks that are only spaces. One that ends a row is kept, even if the row has
+// no brackets around it, so that the parser refuses that.
 pub fn resolve_spacing(tokens: [Token]) -> List<Token> {
   claim result == spaced(tokens, tokens.size)
 
@@ -22,8 +26,19 @@ pub fn resolve_spacing(tokens: [Token]) -> List<Token> {
       enclosure(tokens, index, outward) == openers.get(openers.size - 1 - outward)
     }
 
+    // Outside all enclosures, the line breaks since the last value or operator were dropped.
+    invariant if openers.is_empty() and not starts_bare_row(tokens, index) {
+      is_after_value(tokens, index) == (resolved.last() is some(last) and ends_value(last.kind))
+    }
+
     is_in_brackets = openers.last() is some(:open_bracket)
-    if token.kind is :line_break and not is_in_brackets { continue }
+    if token.kind is :line_break and not is_in_brackets {
+      ends_bare_row = openers.is_empty()
+        and resolved.last() is some(above)
+        and ends_value(above.kind)
+        and tokens.get(index + 1)?.kind is some(:plus | :minus)
+      if not ends_bare_row { continue }
+    }
 
     if is_in_brackets
         and tokens.get(index - 1) is some(previous)
@@ -59,16 +74,18 @@ fn has_space_between(first: Token, second: Token) -> Bool { first.span.end < sec
 // The first `count` tokens, with a comma before each one that starts a new element.
 pub spec fn spaced(tokens: [Token], count: Int) -> [Token] {
   if not (0 < count <= tokens.size) { return [] }
+  spaced(tokens, count - 1) + spaced_token(tokens, count - 1)
+}
 
-  index = count - 1
-  token = tokens[index]
-  before = spaced(tokens, index)
+spec fn spaced_token(tokens: [Token], index: Int) -> [Token] {
+  token = tokens.get(index) else return []
   if enclosure(tokens, index, 0) is not some(:open_bracket) {
-    return if token.kind is :line_break { before } else { before + [token] }
+    is_space = token.kind is :line_break and not starts_bare_row(tokens, index + 1)
+    return if is_space { [] } else { [token] }
   }
 
-  if not is_new_element(tokens, index) { return before + [token] }
-  before + [Token { kind: :comma, span: Span { ..token.span, end: token.span.start } }, token]
+  if not is_new_element(tokens, index) { return [token] }
+  [Token { kind: :comma, span: Span { ..token.span, end: token.span.start } }, token]
 }
 
 // The spacing rule. After a complete value and a space, a new element starts at another value, or
