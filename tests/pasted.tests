@@ -34,3 +34,27 @@ test "such a sign takes its turn with misplaced values and deep nesting" {
   expect outcome("{deep}\n-2")
     == "<(> line 1, column 65: brackets and parentheses can't nest more than 64 deep"
 }
+
+const left_out = "rows can't be left out with ..."
+
+test "a line of just dots is refused, wherever it is" {
+  expect outcome("[1\n2\n...\n10]") == "<...> line 3, column 1: {left_out}"
+  expect outcome("[[1 2 3]\n [4 5 6]\n ...\n [7 8 9]]") == "<...> line 3, column 2: {left_out}"
+  expect outcome("[1 2 ...\r\n\t... \r\n3]") == "<...> line 2, column 2: {left_out}"
+  expect outcome(each("...\n1", "...")) == "<...> line 1, column 1: {left_out}"
+  expect outcome(each("[1 2]\n...", "(1/0\n...\n)")) == "<...> line 2, column 1: {left_out}"
+  expect outcome("1\n-2\n...\n-10") == "<...> line 3, column 1: {left_out}"
+}
+
+test "dots that end a line with something else on it continue that line" {
+  expect outcome("[1 2 ...\n 3]") == "[1 2 3]"
+  expect outcome("[...\n1 2]") == "[1 2]"
+  expect outcome("[1;2;...\n10]") == "[1; 2; 10]"
+}
+
+test "dots that start a longer line are refused for what follows them" {
+  expect outcome("[1\n... 10]") == "<1> line 2, column 5: nothing may follow ... on its line"
+  expect outcome("[1\n....\n10]") == "<.> line 2, column 4: nothing may follow ... on its line"
+  expect outcome("[1\n...\r10]")
+    == "<\r> line 2, column 4: this character isn't part of the notation"
+}
