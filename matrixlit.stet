@@ -9,7 +9,7 @@ import ./src/budget { Budget, is_within }
 import ./src/errors
 import ./src/evaluator { Evaluator, Names }
 import ./src/grid { fault_of, grid_of, is_excused }
-import ./src/lexer { tokenize }
+import ./src/lexer { starts_line_of_dots, tokenize }
 import ./src/matrix
 import ./src/meaning { Scope, literal_meaning }
 import ./src/number
@@ -55,6 +55,11 @@ pub fn parse(text: Str, names: Map<Text, Matrix> = Map(), limits: Limits = Limit
   claim if succeeds {
     tokenize(text) returns tokens
       and every index in 0..tokens.size { not starts_bare_row(tokens, index) }
+  }
+
+  // A printout with rows left out is never taken as whole.
+  claim if succeeds {
+    every start in 0..text.size { not starts_line_of_dots(text, start) }
   }
 
   claim terminates

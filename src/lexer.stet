@@ -222,3 +222,12 @@ spec fn follows_continuation(text: [u8], at: Int) -> Bool {
       appears_at(text, "...", dots) and after_blanks(text, dots + 3) == at
     }
 }
+
+// Whether a line starts at `start`, and has `...` and otherwise only spaces or tabs.
+pub spec fn starts_line_of_dots(text: [u8], start: Int) -> Bool {
+  dots = after_blanks(text, start)
+  end = after_blanks(text, dots + 3)
+  (start == 0 or text.get(start - 1) is some('\n'))
+    and appears_at(text, "...", dots)
+    and (end == text.size or appears_at(text, "\n", end) or appears_at(text, "\r\n", end))
+}

@@ -144,7 +144,8 @@ test "any three fragments agree with the model" {
 }
 
 const line_endings: List<Text> = [
-  "\n", "\r\n", " \n\n\t", "...\n", " ... \r\n ", " ...\n\n", "\n...\n",
+  "\n", "\r\n", " \n\n\t", "...\n", " ... \r\n ", " ...\n\n", "\n...\n", "\r\n \t...\t \r\n",
+  "...\n...\n", "\n ...",
 ]
 
 test "lines agree with the model, whatever ends one and starts the next, in any enclosure" {

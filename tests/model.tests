@@ -30,6 +30,8 @@ const digits = ascii_set("0123456789")
 const letters = ascii_set_where(c => c is 'a'..='z' | 'A'..='Z' | '_')
 
 fn Reader.whole_text(edit self) -> Piece {
+  if @text.lines().any(line => line.trim_chars(blanks) == "...") { fail Malformed {} }
+
   piece = @range()
   if @after_space(@at) < @text.size { fail Malformed {} }
   piece
