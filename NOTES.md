@@ -17,12 +17,13 @@ None.
 11. A part has exactly the elements that its indexes name, in their order.
 12. A position outside the matrix is always refused, even if the other index is empty.
 13. A part or filler over the size limit is refused before any of it is built.
-14. A text that was accepted before names took arguments still gives the same matrix, unless rule 19 refuses it: `[v (2)]` is two blocks.
+14. A text that was accepted before names took arguments still gives the same matrix, unless rule 19 or 20 refuses it: `[v (2)]` is two blocks.
 15. A matrix's literal is one line, with every element in its own row and column.
 16. Equal matrices have the same literal, however they were typed.
 17. If I submit a matrix's literal unchanged, I never get a different matrix.
 18. Writing literals doesn't change which texts are accepted, or how numbers and messages print.
 19. Outside brackets and parentheses, a sign that starts a line never adds to or subtracts from the lines above, unless I continue them with `...`.
+20. A line of just `...`, with or without spaces or tabs, is never accepted.
 
 ## Other rules
 - A sign starts an element only where the one before it is complete, so `[2 * -3]` is `[-6]`.
@@ -38,7 +39,7 @@ None.
 - The text is ASCII. A space or a tab is a space, and a line ends with LF or CR LF.
 - A name is letters, digits and underscores, and doesn't start with a digit. Its case matters. Without arguments none is built in, apart from `end` within an index.
 - The two blocks in an error are the first that doesn't fit, and the nearest before it that isn't 0x0. When rows disagree, each block is a whole row, with any comma that ends it.
-- Text that's malformed anywhere is refused for that, unless it nests too deeply first. Otherwise the error is the first that's met, working from left to right and from the inside out.
+- Text that's malformed anywhere is refused for that, unless it nests too deeply first. The first stray character, text after `...` or line of just `...` is reported ahead of all else, even deep nesting. Otherwise the error is the first that's met, working from left to right and from the inside out.
 - A name with arguments is checked first, then their number, and then each in turn, before the next is worked out. An index's shape is checked before its positions, and the size limit after all the arguments.
 - An index may be 1x0, 0x1 or 0x0, but no other empty shape. Any 0x0 index counts as `[]`.
 - `max_number_bits` applies to the elements that a part copies. So if a caller's `A` holds a longer number, `A(:)` is refused, though `A` alone is accepted.

@@ -44,7 +44,7 @@ It's a subset of MATLAB's and Octave's. The text is one expression, so `1:5` and
 | `[a b]`, `[a, b]` | Blocks side by side, whose heights must agree |
 | `[a; b]`, or a line break | Stacked blocks, whose widths must agree |
 | `[]` | The 0x0 matrix, which fits anywhere |
-| `...` at the end of a line | Continuing on the next line. It counts as a space |
+| `...` at the end of a line | Continuing on the next line. It counts as a space. A line of just `...` is refused as `:rows_left_out`, since other programs print that in place of rows |
 
 Inside brackets, a sign with a space before it and none after starts a new element. So `[1 -2]` has two elements, while `[1 - 2]`, `[1-2]` and `[(1 -2)]` have one. A sign just after an operator belongs to the operand, so `[2 * -3]` has one too.
 
@@ -119,6 +119,7 @@ These are proved for every input:
 - Every matrix is a rectangle, and the one that `parse` returns has no more rows, columns or elements than `max_elements`, or than `max_work`.
 - Nothing in the text is skipped but spaces and continuations. Directly inside brackets, a sign that follows a value starts a new element just when it has a space before it and none after.
 - Outside all brackets and parentheses, a sign that starts a line below a complete value is always refused, unless the line above is continued with `...`.
+- A text that has a line of just `...` is always refused.
 - `parse` returns just the matrix that the text means, with nothing rounded. That covers precedence, decimals, names, transposes, powers and every operator on whole matrices.
 - The blocks that are joined are the ones that were typed, in their order, with nothing padded or dropped. If they don't fit, the error has the place and shape of the first that doesn't, and of the nearest before it that isn't 0x0.
 - A range has exactly the steps from its typed start that don't pass its typed end, and `parse` never expands one whose count is over `max_elements`.

@@ -51,6 +51,8 @@ pub type Problem =
   | too_many_colons
   | unexpected_character
   | text_after_continuation
+  // A line has just `...`, as other programs print in place of rows.
+  | rows_left_out
   // Outside all brackets and parentheses, a sign starts a line below a complete value.
   | rows_need_brackets
   | expected(Expected)
@@ -89,6 +91,7 @@ pub Problem is Shown {
       :too_many_colons => "a range is start:stop or start:step:stop"
       :unexpected_character => "this character isn't part of the notation"
       :text_after_continuation => "nothing may follow ... on its line"
+      :rows_left_out => "rows can't be left out with ..."
       :rows_need_brackets => "rows need brackets around them"
       :expected(:value) => "expected a number, a name, [ or ("
       :expected(:separator) => "expected an operator, a space, a comma, a semicolon or ]"
@@ -112,6 +115,7 @@ pub Problem is Shown {
 pub spec fn is_syntax(problem: Problem) -> Bool {
   problem is :unexpected_character
     | :text_after_continuation
+    | :rows_left_out
     | :rows_need_brackets
     | :expected(_)
     | :unclosed

@@ -40,22 +40,30 @@ pub fn tokenize(text: Str) -> List<Token> {
       and last.span.start == text.size
   }
 
+  claim if succeeds {
+    every start in 0..text.size { not starts_line_of_dots(text, start) }
+  }
+
   claim if fails ParseError { problem, span } {
     (problem is :unexpected_character
         and not starts_token(text, span.start)
         and after_space(text, span.start) == span.start)
       or (problem is :text_after_continuation and follows_continuation(text, span.start))
+      or (problem is :rows_left_out and starts_line_of_dots(text, span.start - span.column + 1))
   }
 
   var tokens = List<Token>(), at = 0, line = 1, line_start = 0
   loop {
     invariant are_cut_from(tokens, text)
     invariant after_space(text, at) == after_space(text, tokens.last()?.span.end else 0)
+    invariant line_start <= at
+    invariant (at == line_start) == (at == 0 or text.get(at - 1) is some('\n'))
+    invariant every start in 0..at { not starts_line_of_dots(text, start) }
 
-    spec from = at
+    from = at
     at = text.bytes.skip(at, blanks)
     prove at == after_blanks(text, from)
-    spec dots = at
+    dots = at
     is_continued = text.bytes[at..].starts_with("...")
     if is_continued { at = text.bytes.skip(at + 3, blanks) }
     prove if is_continued { at == after_blanks(text, dots + 3) }
@@ -63,6 +71,11 @@ pub fn tokenize(text: Str) -> List<Token> {
 
     // Only ASCII comes before this point, so bytes and columns count alike.
     here = Span { start: at, end: at, line, column: at - line_start + 1 }
+    if is_continued and from == line_start and is_line_end(text.bytes[at..]) {
+      span = Span { start: dots, end: dots + 3, line, column: dots - line_start + 1 }
+      fail refusal(span, :rows_left_out)
+    }
+
     (character, character_size) = text.bytes.decode_char(at) else {
       prove at == text.size
       prove at == after_space(text, from)
@@ -86,10 +99,13 @@ pub fn tokenize(text: Str) -> List<Token> {
   }
 }
 
+fn is_line_end(rest: [u8]) -> Bool { rest is [] | ['\n', ..] | ['\r', '\n', ..] }
+
 // Returns the kind and size of the token that `rest` starts with.
 fn first_token(rest: [u8]) -> (Kind, Int)? {
   claim if result is some((_, size)) { 1 <= size <= rest.size }
   claim if result is some((kind, size)) { is_spelled(kind, rest[..size]) and rest[size - 1] < 128 }
+  claim if result is some((kind, size)) { (kind is :line_break) == (rest[size - 1] == '\n') }
   claim (result is not none) == starts_token(rest, 0)
 
   match rest {

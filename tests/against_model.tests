@@ -72,6 +72,7 @@ fn reason(problem: Problem, span: Span) -> Text {
     :too_many_colons
       | :unexpected_character
       | :text_after_continuation
+      | :rows_left_out
       | :rows_need_brackets
       | :expected(_)
       | :unclosed => "malformed"
