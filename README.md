@@ -77,6 +77,16 @@ An index is `:` alone, for every position, or a row, a column or `[]` of whole p
 | More than two arguments | `:too_many_arguments` | The whole value |
 | A part or filler over `max_elements` | `:too_many_elements(shape, limit)`, or `:filler_too_large(rows, columns, limit)` if a size is over 2^56, which a `Shape` can't hold | The whole value |
 
+### Limits of pasted text
+Some text from other programs follows the notation, but means another matrix here. The text can't settle what was meant, so it's accepted with no warning.
+
+| Pasted | Gives | Because | Type instead |
+|-|-|-|-|
+| `[1,500; 2,250]` | The 2x2 `[1 500; 2 250]` | A comma separates elements, even between digits | `[1500; 2250]`, or `[1.5; 2.25]` for decimal commas |
+| `[[1, 2], [3, 4]]` | The 1x4 `[1 2 3 4]` | A comma puts blocks side by side | `[[1, 2]; [3, 4]]` or `[1 2; 3 4]` |
+| Blank cells between tabs, as in `[1\t\t3\n4\t5\t]`, where `\t` is a tab and `\n` a line break | The 2x2 `[1 3; 4 5]` | Tabs are only spaces, so blank cells vanish | A number in every cell, as in `[1 0 3; 4 5 0]` |
+| `1 -2` | `[-1]` | Spaces separate elements only inside brackets | `[1 -2]` |
+
 ## The calls
 `parse(text, names, limits)` returns a `Matrix` or fails with a `ParseError`. Only `text` is required.
 

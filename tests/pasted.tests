@@ -58,3 +58,18 @@ test "dots that start a longer line are refused for what follows them" {
   expect outcome("[1\n...\r10]")
     == "<\r> line 2, column 4: this character isn't part of the notation"
 }
+
+// The text can't settle what was meant, so README.md lists these, with what to type instead.
+test "other pasted text is read by the notation" {
+  expect outcome("[1,500; 2,250]") == "[1 500; 2 250]"
+  expect outcome("[1500; 2250]") == "[1500; 2250]"
+
+  expect outcome("[[1, 2], [3, 4]]") == "[1 2 3 4]"
+  expect outcome("[[1, 2]; [3, 4]]") == "[1 2; 3 4]"
+
+  expect outcome("[1\t\t3\n4\t5\t]") == "[1 3; 4 5]"
+  expect outcome("[1\t0\t3\n4\t5\t0]") == "[1 0 3; 4 5 0]"
+
+  expect outcome("1 -2") == "[-1]"
+  expect outcome("[1 -2]") == "[1 -2]"
+}
