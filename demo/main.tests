@@ -1,11 +1,16 @@
-import system { FakeLog, FakeStdout }
+import system { FakeEnv, FakeLog, FakeStdout }
+
+// Returns the exit code, and what was printed.
+fn run(arguments: List<Text>) -> (u8, Text) {
+  var stdout = FakeStdout.new()
+  code = with Env = FakeEnv { arguments }, Console = edit stdout, Log = FakeLog.new() { main() }
+  (code, stdout.out.utf8_lossy())
+}
 
 test "the examples end with a block that doesn't fit" {
-  Env.args.answer_next([])
-  var stdout = FakeStdout.new()
-  code = with Console = edit stdout, Log = FakeLog.new() { main() }
+  (code, printed) = run([])
   expect code == 1
-  expect stdout.out.utf8_lossy() == """
+  expect printed == """
     A is 2x2
          1    -2
          3     4
@@ -20,4 +25,18 @@ test "the examples end with a block that doesn't fit" {
      ~  ^^^
 
     """
+}
+
+const only_a_name = "only a name can be given a value\n"
+
+test "an element can't be given a value" {
+  expect run(["A=[1 2]", "A(1)=5", "A(1)"]) == (1, "A is 1x2\n     1     2\n{only_a_name}")
+}
+
+test "nor can anything else but a name, whatever the value is" {
+  expect run([each("=5", "2=5", "a b=5", "2=1/0")]) == (1, only_a_name)
+}
+
+test "a name may have spaces around it" {
+  expect run([" x_1 = 5", "x_1*2"]) == (0, "x_1 is 1x1\n     5\nans is 1x1\n    10\n")
 }
