@@ -40,3 +40,27 @@ test "nor can anything else but a name, whatever the value is" {
 test "a name may have spaces around it" {
   expect run([" x_1 = 5", "x_1*2"]) == (0, "x_1 is 1x1\n     5\nans is 1x1\n    10\n")
 }
+
+const fragments: List<Text> = [
+  "", "A", "x_", "1", "end", "eye", " ", "\t", "\n", "(", ")", "(1)", "'", "-", ".", "...", "é",
+]
+
+fn is_spelled_as_name(word: Str) -> Bool {
+  word.get(0) is some(first)
+    and not first.is_digit()
+    and word.bytes.all(byte => byte.is_letter() or byte.is_digit() or byte == '_')
+}
+
+test "just the names can be given a value, and each then has it" {
+  first = each(fragments)
+  for target in fragments.flat_map(second => fragments.map(third => "{first}{second}{third}")) {
+    name = target.trim()
+    (code, printed) = run(["A=7", "{target}=5", target])
+    after_a = printed.trim_prefix("A is 1x1\n     7\n")
+    if is_spelled_as_name(name) {
+      expect code == 0 and after_a == "{name} is 1x1\n     5\nans is 1x1\n     5\n"
+    } else {
+      expect code == 1 and after_a == only_a_name
+    }
+  }
+}
