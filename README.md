@@ -29,7 +29,7 @@ line 1, column 5: this 1x1 block can't go below the 2x2 block at line 1, column 
  ~  ^^^^^
 ```
 
-demo/main.stet is a small calculator to start from. Build it with `stet build demo/main.stet -o tmp/demo`, and try `tmp/demo "v=1:3" "[v' v'*v]"`.
+demo/main.stet is a small calculator to start from. Build it with `stet build demo/main.stet -o tmp/demo`, and try `tmp/demo "v=1:3" "[v' v'*v]"`. Only a name can be given a value, so it refuses `A(1)=5`, and stops with exit code 1.
 
 ## The notation
 It's a subset of MATLAB's and Octave's. The text is one expression, so `1:5` and `2*[1 2]'` need no outer brackets.

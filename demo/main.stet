@@ -11,8 +11,12 @@ fn main() -> u8 {
   for entry in if arguments.is_empty() { examples } else { arguments } {
     (before, after) = entry.cut('=')
     name = if after is none { "ans" } else { before.trim() }
-    text = (after else before).trim()
+    if not is_name(name) {
+      Console.print("only a name can be given a value")
+      return 1
+    }
 
+    text = (after else before).trim()
     matrix = matrixlit.parse(text, names) catch error {
       Console.print("{error}\n{error.underline(text)}")
       return 1
@@ -27,4 +31,10 @@ fn main() -> u8 {
   }
 
   0
+}
+
+// Asks the package, which refuses any name as unknown when it's given no matrices.
+fn is_name(text: Str) -> Bool {
+  _ = matrixlit.parse(text) catch error { return error.problem == :unknown_name(text) }
+  false
 }
