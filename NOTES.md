@@ -56,4 +56,5 @@ None.
 - The two parts of such a fraction, and the sizes of filler, take exponents as any number does: `1/3e12` and `zeros(0,1e9)`.
 - `parse` needn't accept a literal within the limits that its matrix was made under. The default `max_work` accepts `ones(1e5,1)*-1e100` and refuses its literal.
 - An empty matrix is written as `zeros(0,3)` even if the caller has a matrix named `zeros`. With those names that's refused, for its position 0, and never read as another matrix.
+- When a message shortens a number, its sign and both parts of a fraction count as one run of characters.
 - The demo ignores white space, even a line break, around the name before the first `=`. It checks the name first, and then reads what follows the `=` as a text of its own, so that can't start with a line of just `...`.

@@ -96,6 +96,8 @@ Some text from other programs follows the notation, but means another matrix her
 | `Number` | `numerator` and `denominator` in lowest terms, `to_int()`, `to_float()`, `add`, `sub`, `mul`, `div` and `neg`. Make one with `from_int`, or from `big.Integer`s with `from_integer` or `fraction` |
 | `ParseError` | A `problem` to match on, such as `:blocks_disagree(direction, first, second)`, where each block has a `span` and a `shape`. `spans()` says what to highlight, and `underline(text)` draws it. src/errors.stet lists the problems |
 
+A message shows a number or a name of 64 characters or more as its first 60 and `...`. The `problem` holds all of it.
+
 A few characters, such as `1:1e20` or `9^1e99`, can ask for more memory than there is, so `Limits` refuses them. To change one, write `parse(text, limits: Limits { max_elements: 500 })`.
 
 | Limit | Default | What it limits |
@@ -161,4 +163,4 @@ These are only tested:
 - That `parse` reads a whole literal back as its matrix. The proofs read each of its numbers by itself.
 - `to_int`, `to_float`, `elements` and how a number prints.
 
-The tests compare `parse` with a plain model of the notation (tests/model.tests), which shares no code with the package but `big`. They try every operator on every pair of small shapes, every spacing around a sign, many pairs of indexes on every shape up to 3x3, and generated literals, whole and damaged. The model has no limit on work or nesting, so those are tested at their exact bounds, and with the other limits lifted. Literals are compared with a model of their own (tests/literal_model.tests), and each is parsed again. There's been no comparison with MATLAB or Octave.
+The tests compare `parse` with a plain model of the notation (tests/model.tests), which shares no code with the package but `big`. They try every operator on every pair of small shapes, every spacing around a sign, many ways to end one line and start the next, many pairs of indexes on every shape up to 3x3, and generated literals, whole and damaged. The model has no limit on work or nesting, so those are tested at their exact bounds, and with the other limits lifted. Literals are compared with a model of their own (tests/literal_model.tests), and each is parsed again. There's been no comparison with MATLAB or Octave.

@@ -75,9 +75,9 @@ pub Problem is Shown {
         "this {second.shape} block can't go below {first}: their widths differ"
       :operands_disagree(left, right) => "this operator can't combine {left} with {right}"
       :not_a_scalar(block) => "{block} has to be a single number"
-      :unknown_name(name) => "there's no matrix named {name}"
+      :unknown_name(name) => "there's no matrix named {shortened(name)}"
       :no_such_position(position, shape) =>
-        "this index has position {position}, which a {shape} matrix doesn't have"
+        "this index has position {shortened(position)}, which a {shape} matrix doesn't have"
       :not_an_index(shape) => "an index is a row, a column or [], not {shape}"
       :bad_argument(:size) => "a size has to be a single whole number, 0 or more"
       :bad_argument(:sizes) =>
@@ -100,15 +100,22 @@ pub Problem is Shown {
       :expected(:end) => "expected an operator or the end of the text"
       :unclosed => "this is never closed"
       :nested_too_deeply(limit) => "brackets and parentheses can't nest more than {limit} deep"
-      :range_too_long(count, limit) => "this range has {count} elements (max_elements is {limit})"
+      :range_too_long(count, limit) =>
+        "this range has {shortened(count)} elements (max_elements is {limit})"
       :too_many_elements(shape, limit) => "a {shape} matrix is too large (max_elements is {limit})"
       :filler_too_large(rows, columns, limit) =>
-        "a {rows}x{columns} matrix is too large (max_elements is {limit})"
+        "a {shortened(rows)}x{shortened(columns)} matrix is too large (max_elements is {limit})"
       :number_too_long(limit) =>
         "a number here is too long to keep exact (max_number_bits is {limit})"
       :too_much_work(limit) => "this takes too much work (max_work is {limit})"
     }
   }
+}
+
+// Cuts a long number or name short for a message. A LogLine would quote a word of 64 bytes or more.
+fn shortened<T: Shown>(word: T) -> Text {
+  whole = "{word}"
+  if whole.size < 64 { whole } else { "{whole.first_bytes(60)}..." }
 }
 
 // Whether the problem is that the text isn't in the notation.
