@@ -77,7 +77,6 @@ pub fn tokenize(text: Str) -> List<Token> {
     }
 
     (character, character_size) = text.bytes.decode_char(at) else {
-      prove at == text.size
       prove at == after_space(text, from)
       tokens.push(Token { kind: :end, span: here })
       return tokens

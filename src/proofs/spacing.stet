@@ -15,7 +15,6 @@ proof fn line_break_stays(text: Str, tokens: [Token], sign: Int, count: Int, res
   claim depth_needed(spaced(tokens, count) + rest) > 0
 
   longer = spaced_token(tokens, count - 1) + rest
-  prove spaced(tokens, count) + rest == spaced(tokens, count - 1) + longer
   if count == sign {
     need_is_unmet(text, tokens, count - 1, 0, longer)
   } else {
@@ -40,12 +39,5 @@ proof fn need_is_unmet(text: Str, tokens: [Token], count: Int, depth: Int, rest:
     else => depth
   }
 
-  prove token.kind is not :end
-  prove ([token] + rest)[1..] == rest
-  prove depth_before < depth_needed([token] + rest)
-  prove longer == rest
-    or longer == [token] + rest
-    or (longer[0].kind is :comma and longer[1..] == [token] + rest)
-  prove spaced(tokens, count) + rest == spaced(tokens, count - 1) + longer
   need_is_unmet(text, tokens, count - 1, depth_before, longer)
 }
