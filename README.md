@@ -104,7 +104,7 @@ A few characters, such as `1:1e20` or `9^1e99`, can ask for more memory than the
 |-|-|-|
 | `max_elements` | 100,000 | The elements of the result, and of each range, part and block in it |
 | `max_number_bits` | 4,096 | Each numerator and denominator that's typed, worked out or picked for a part (1,233 digits) |
-| `max_work` | 1,000,000 | The rows and numbers that one call makes or copies, with long numbers counting for more. It allows one product of 78x78 matrices. Raise it along with `max_elements` |
+| `max_work` | 1,000,000 | The rows and numbers that one call makes or copies, with long numbers counting for more. It allows one product of 78x78 matrices, but not of 79x79. Raise it along with `max_elements` |
 
 A matrix that's only indexed isn't charged or held to the limits, so picking one element of a huge one is cheap. Brackets and parentheses nest at most 64 deep. With these defaults, the worst short inputs that we tried took about a second, or about 125 MB. The text's length isn't limited, and each byte of it can take about 200 bytes of memory.
 
@@ -117,12 +117,12 @@ A matrix that's only indexed isn't charged or held to the limits, so picking one
 |-|-|-|
 | `[1, -2; 3, 4]` | `[1 -2; 3 4]` | A space separates elements, and `; ` separates rows |
 | `7` | `[7]` | A 1x1 matrix has its brackets too |
-| `zeros(0)`, `ones(0,3)` | `[]`, `zeros(0,3)` | Any empty matrix but 0x0 is written as filler |
+| `zeros(0)`, `ones(0,3)` | `[]`, `zeros(0,3)` | Any empty matrix but 0x0 is written as filler, whose sizes take exponents as any number does |
 | `[.5 2. +1.50 -0 -1/8]` | `[0.5 2 1.5 0 -0.125]` | Numbers are decimals, with a digit on each side of a point, and no `+` or spare zeros |
 | `[1e-4 0.00009 47e8]` | `[0.0001 9e-5 4.7e9]` | Apart from 0, a number takes an exponent if it's below 0.0001 or at least 1,000,000,000, ignoring its sign |
-| `[2/6 1e-12/3]` | `[1/3 1/3e12]` | Nothing is rounded, so a number whose decimal never ends is a fraction of two whole numbers |
+| `[-2/6 1e-12/3]` | `[-1/3 1/3e12]` | Nothing is rounded, so a number whose decimal never ends is a fraction in lowest terms, with no spaces |
 
-`parse` reads a literal back as the same matrix, but holds it to the limits like any other text. Signs and `/` cost work, so the literal of a large matrix of long numbers may need a higher `max_work` than the matrix did. An empty matrix's `zeros(0,3)` is refused if your `names` has a `zeros`.
+`parse` reads a literal back as the same matrix, but holds it to the limits like any other text. Signs and `/` cost work, so the literal of a large matrix of long numbers, such as `ones(1e5,1)*-1e100`, may need a higher `max_work` than the matrix did. An empty matrix's `zeros(0,3)` is refused if your `names` has a `zeros`.
 
 `Limits` doesn't apply to writing, and a literal can be far longer than the text that made its matrix: `2^-4095` has 2,863 digits. Of the matrices that we tried within the default limits, the worst took about 2 seconds to write, or gave 61 MB of text.
 
