@@ -41,6 +41,18 @@ test "a name may have spaces around it" {
   expect run([" x_1 = 5", "x_1*2"]) == (0, "x_1 is 1x1\n     5\nans is 1x1\n    10\n")
 }
 
+test "ans is the last value that was given no other name" {
+  expect run(["ans=3", "2*ans", "ans+1"])
+    == (0, "ans is 1x1\n     3\nans is 1x1\n     6\nans is 1x1\n     7\n")
+}
+
+test "what follows the first = is a text of its own" {
+  expect run(["A=B=1"])
+    == (1, "line 1, column 2: this character isn't part of the notation\nB=1\n ^\n")
+  expect run(["A = ...\n[1 2]"])
+    == (1, "line 1, column 1: rows can't be left out with ...\n...\n^^^\n")
+}
+
 const fragments: List<Text> = [
   "", "A", "x_", "1", "end", "eye", " ", "\t", "\n", "(", ")", "(1)", "'", "-", ".", "...", "é",
 ]

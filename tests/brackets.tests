@@ -39,6 +39,7 @@ fn disagreement(text: Str) -> Text {
 }
 
 expect disagreement("[1 2; 3]") == "<3> 1x1 below <1 2> 1x2"
+expect disagreement("[1 2,; 3]") == "<3> 1x1 below <1 2,> 1x2"
 expect disagreement("[1 2; 3 4; []; 5 -6 7]") == "<5 -6 7> 1x3 below <3 4> 1x2"
 expect disagreement("[[1; 2] -(3)]") == "<-(3)> 1x1 beside <[1; 2]> 2x1"
 expect disagreement("[0 [1; 2 3] 4]") == "<2 3> 1x2 below <1> 1x1"
@@ -63,7 +64,7 @@ expect refusal_of("[1.2.3]") == "<.3> expected an operator, a space, a comma, a 
 expect refusal_of("[[1][2]]") == "<[> expected an operator, a space, a comma, a semicolon or ]"
 expect refusal_of("[(1 2)]") == "<2> expected an operator or )"
 expect refusal_of("[1] 2") == "<2> expected an operator or the end of the text"
-expect refusal_of(each("[", "[1 2", "[1,", "[1;")) == "<[> this is never closed"
+expect refusal_of(each("[", "[1 2", "[1,", "[1;", "[1/0 2")) == "<[> this is never closed"
 expect refusal_of("[(1") == "<(> this is never closed"
 
 test "nesting stops at 64 levels" {

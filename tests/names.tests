@@ -42,6 +42,17 @@ test "a named matrix has to be within the size limit" {
   }
 }
 
+test "a name's numbers are held to the limit only once they're picked or calculated with" {
+  long: Map<Text, Matrix> = Map.of_pairs([("B", parse("[11 12 13; 21 22 23]"))])
+  limits = Limits { max_number_bits: 3 }
+  expect parse("[B -B]'", long, limits).literal()
+    == "[11 21; 12 22; 13 23; -11 -21; -12 -22; -13 -23]"
+
+  text = each("B(1)", "B+0")
+  expect refusal_of(text, limits, long)
+    == "<{text}> a number here is too long to keep exact (max_number_bits is 3)"
+}
+
 expect value_of(each("[1 2]'", "[1 2].'", "[1 2] '", "(1:2)'", "[1 2]'''")) == "2x1 [[1], [2]]"
 expect value_of(each("1:2'", "[1' 2']", "[1 2]''")) == "1x2 [[1, 2]]"
 expect value_of("(1:0)'") == "0x1 []"

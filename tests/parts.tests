@@ -101,6 +101,14 @@ test "the part is held to the limit on numbers, and the matrix isn't" {
     == "<v(4)> a number here is too long to keep exact (max_number_bits is 5)"
 }
 
+test "end isn't held to the limit on numbers, though the same position is if it's typed" {
+  names: Map<Text, Matrix> = Map.of_pairs([("w", parse("[3 1 4 2]"))])
+  limits = Limits { max_number_bits: 2 }
+  expect value_of("w(end)", limits, names) == "1x1 [[2]]"
+  expect refusal_of("w(4)", limits, names)
+    == "<4> a number here is too long to keep exact (max_number_bits is 2)"
+}
+
 test "a huge matrix isn't copied to be indexed, nor to be refused" {
   row = Matrix.from_row(List.filled(200_000, Number.from_int(1)))
   names: Map<Text, Matrix> = Map.of_pairs([("L", row)])

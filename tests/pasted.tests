@@ -46,17 +46,28 @@ test "a line of just dots is refused, wherever it is" {
   expect outcome("1\n-2\n...\n-10") == "<...> line 3, column 1: {left_out}"
 }
 
+const stray = "this character isn't part of the notation"
+
+test "the first stray character or line of dots is reported ahead of signs and deep nesting" {
+  expect outcome("1\n-2 $") == "<$> line 2, column 4: {stray}"
+  expect outcome("$\n...") == "<$> line 1, column 1: {stray}"
+  expect outcome("...\n$") == "<...> line 1, column 1: {left_out}"
+  expect outcome("{"(".repeat(65)}1\n...") == "<...> line 2, column 1: {left_out}"
+}
+
 test "dots that end a line with something else on it continue that line" {
-  expect outcome("[1 2 ...\n 3]") == "[1 2 3]"
-  expect outcome("[...\n1 2]") == "[1 2]"
+  expect outcome(each("[1 2 ...\n 3]", "[1 2 ...\r\n3]")) == "[1 2 3]"
+  expect outcome(each("[...\n1 2]", "[1 2] ...")) == "[1 2]"
   expect outcome("[1;2;...\n10]") == "[1; 2; 10]"
 }
+
+// A carriage return doesn't end a line by itself.
+expect outcome("[1 2 ...\r3]") == "<\r> line 1, column 9: {stray}"
 
 test "dots that start a longer line are refused for what follows them" {
   expect outcome("[1\n... 10]") == "<1> line 2, column 5: nothing may follow ... on its line"
   expect outcome("[1\n....\n10]") == "<.> line 2, column 4: nothing may follow ... on its line"
-  expect outcome("[1\n...\r10]")
-    == "<\r> line 2, column 4: this character isn't part of the notation"
+  expect outcome("[1\n...\r10]") == "<\r> line 2, column 4: {stray}"
 }
 
 // The text can't settle what was meant, so README.md lists these, with what to type instead.

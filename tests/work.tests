@@ -1,6 +1,6 @@
 import matrixlit { Limits, Matrix, Number, ParseError, Shape, parse }
 import tasks
-import ./helpers { refusal_of }
+import ./helpers { refusal_of, value_of }
 
 expect refusal_of("1:11", Limits { max_work: 10 })
   == "<1:11> this takes too much work (max_work is 10)"
@@ -16,6 +16,10 @@ test "a literal is accepted with just the work that it takes, and refused with l
     ("[1; 2]+1", 3 + 2 + 2),
     // A matrix with no rows counts its columns.
     ("-(1:0)'", 2 + 1 + 1),
+    ("-zeros(0,5)", 2 + 5 + 5),
+    // But not if it's the answer of an operator between two values.
+    ("zeros(0,5)+1", 2 + 5 + 1),
+    ("zeros(0,2)*ones(2,5)", 2 + 2 + 2 + 2 + 10),
     // A calculation counts as the longest of its operands and its answer.
     ("1e20-1e20", 4 + 1 + 2),
     ("1e19*1e19", 2 + 1 + 2),
@@ -46,6 +50,20 @@ test "a literal is accepted with just the work that it takes, and refused with l
     problem: :too_much_work(_),
     ..,
   }
+}
+
+expect value_of("zeros(0,2)*ones(2,5)", Limits { max_work: 18 }) == "0x5 []"
+
+// 1e30 has 100 bits, and each unit of work pays for 64.
+test "a typed number that's over both limits is refused for the tighter" {
+  too_long = "<1e30> a number here is too long to keep exact"
+  expect refusal_of("1e30", Limits { max_work: 1, max_number_bits: 65 })
+    == "<1e30> this takes too much work (max_work is 1)"
+  expect refusal_of("1e30", Limits { max_work: 1, max_number_bits: 64 })
+    == "{too_long} (max_number_bits is 64)"
+  expect refusal_of("1e30", Limits { max_work: 2, max_number_bits: 99 })
+    == "{too_long} (max_number_bits is 99)"
+  expect parse("1e30", limits: Limits { max_work: 2, max_number_bits: 100 }).literal() == "[1e30]"
 }
 
 expect Limits {} == Limits { max_elements: 100_000, max_number_bits: 4_096, max_work: 1_000_000 }
