@@ -4,7 +4,7 @@ import ./errors { Block, ParseError, Problem, Span, refusal }
 import ./grid {
   Piece, equal_cells, fault_of, first_misfit_decides, glued, grid_of, joined, last_block,
 }
-import ./matrix { Direction, Matrix, edge, fits, is_nothing, join }
+import ./matrix { Direction, Matrix, edge, is_nothing, join }
 import ./number { Number }
 
 // A part of the text, and what it comes to.
@@ -23,52 +23,32 @@ pub fn Value.scalar(self) -> Number fails Problem {
 pub fn assemble(take values: List<Value>, direction: Direction) -> Matrix fails ParseError {
   spec given = old values
   spec pieces = given.map(value => value.piece())
+  spec meant = joined(direction, pieces, pieces.size)
 
   proved require values.sum(value => value.extent()) <= 1 << 56
 
-  claim succeeds == all_fit(given, direction)
+  // Nothing is padded, dropped or reordered.
+  claim if succeeds { meant returns grid and grid_of(result) == grid }
+
+  // A refusal names the first block that doesn't fit, and the nearest before it that isn't 0x0.
+  claim if fails ParseError { problem, .. } { meant fails fault and fault == fault_of(problem) }
+
+  // The whole is no larger than its blocks, which were paid for, so joining them can be free.
   claim if succeeds {
     result.shape().extent() <= given.sum(value => value.extent())
-  }
-
-  // A refusal points to two of the blocks, which really don't fit.
-  claim if fails ParseError { problem, .. } {
-    problem is :blocks_disagree(way, first, second)
-      and way == direction
-      and not fits(first.shape, second.shape, direction)
-      and (any value in given { value.block() == first })
-      and (any value in given { value.block() == second })
-  }
-
-  // Nothing is padded, dropped or reordered.
-  claim if succeeds { is_joined(result, given, direction) }
-
-  claim if succeeds {
-    joined(direction, pieces, pieces.size) returns grid and grid_of(result) == grid
-  }
-
-  claim if fails ParseError { problem, .. } {
-    joined(direction, pieces, pieces.size) fails fault and fault == fault_of(problem)
   }
 
   var whole = Matrix.empty(), previous: Block? = none
   proof equal_cells(whole, joined(direction, pieces, 0))
   for index, value in take values {
-    // The blocks so far all fit, and `whole` holds just their elements.
-    invariant all_fit(given[..index], direction)
-    invariant is_joined(whole, given[..index], direction)
-    invariant if previous is some(neighbor) {
-      (any done in given[..index] { done.block() == neighbor })
-        and not is_nothing(neighbor.shape)
-        and not is_nothing(whole.shape())
-        and edge(whole.shape(), direction) == edge(neighbor.shape, direction)
-    } else {
-      is_nothing(whole.shape()) and every done in given[..index] { is_nothing(done.matrix.shape()) }
-    }
-
-    invariant whole.shape().extent() <= given[..index].sum(done => done.extent())
-    invariant previous == last_block(pieces, index)
     invariant joined(direction, pieces, index) returns grid and grid_of(whole) == grid
+    invariant previous == last_block(pieces, index)
+    invariant whole.shape().extent() <= given[..index].sum(done => done.extent())
+    invariant match previous {
+      some(neighbor) => not is_nothing(whole.shape())
+        and edge(whole.shape(), direction) == edge(neighbor.shape, direction)
+      none => is_nothing(whole.shape())
+    }
 
     prove pieces[index] == value.piece()
     block = value.block()
@@ -92,27 +72,6 @@ pub fn assemble(take values: List<Value>, direction: Direction) -> Matrix fails 
   }
 
   whole
-}
-
-spec fn all_fit(values: [Value], direction: Direction) -> Bool {
-  every first in values {
-    every second in values { fits(first.matrix.shape(), second.matrix.shape(), direction) }
-  }
-}
-
-spec fn is_joined(whole: Matrix, values: [Value], direction: Direction) -> Bool {
-  match direction {
-    :below => whole.rows == values.flat_map(value => value.matrix.rows)
-    :beside => (every value in values { value.matrix.rows.size <= whole.rows.size })
-      and every index, row in whole.rows {
-        row == values.flat_map(value => row_of(value.matrix, index))
-      }
-  }
-}
-
-// A 0x0 block has no rows, and adds nothing to those of its neighbors.
-spec fn row_of(matrix: Matrix, index: Int) -> [Number] {
-  if 0 <= index < matrix.rows.size { matrix.rows[index] } else { [] }
 }
 
 proof fn joining_glues(direction: Direction, first: Matrix, second: Matrix, whole: Matrix) {

@@ -4,7 +4,7 @@ import ./arithmetic { Operation, Operator }
 import ./budget { is_within }
 import ./errors { Block, Problem, Span }
 import ./filler { Filler }
-import ./matrix { Direction, Matrix, Shape, fits, is_nothing }
+import ./matrix { Direction, Matrix, Shape, fits }
 import ./number { is_library_gcd_right }
 import ./ratio { Ratio, step_count, whole }
 
@@ -108,6 +108,8 @@ pub proof fn equal_cells(matrix: Matrix, grid: Grid) {
 }
 
 pub spec fn Grid.is_single(self) -> Bool { @shape.rows == 1 and @shape.columns == 1 }
+
+spec fn Grid.is_nothing(self) -> Bool { @shape.rows == 0 and @shape.columns == 0 }
 
 pub spec fn Piece.block(self) -> Block { Block { span: @span, shape: @grid.shape } }
 
@@ -260,7 +262,7 @@ pub spec fn joined(direction: Direction, pieces: [Piece], count: Int) -> Grid fa
 
   so_far = joined(direction, pieces, count - 1)
   piece = pieces[count - 1]
-  if is_nothing(piece.grid.shape) { return so_far }
+  if piece.grid.is_nothing() { return so_far }
 
   neighbor = last_block(pieces, count - 1) else return piece.grid
   if not fits(neighbor.shape, piece.grid.shape, direction) {
@@ -274,7 +276,7 @@ pub spec fn joined(direction: Direction, pieces: [Piece], count: Int) -> Grid fa
 pub spec fn last_block(pieces: [Piece], count: Int) -> Block? {
   if not (0 < count <= pieces.size) { return none }
   piece = pieces[count - 1]
-  if is_nothing(piece.grid.shape) { last_block(pieces, count - 1) } else { piece.block() }
+  if piece.grid.is_nothing() { last_block(pieces, count - 1) } else { piece.block() }
 }
 
 pub spec fn glued(direction: Direction, first: Grid, second: Grid) -> Grid fails Fault {

@@ -1,6 +1,9 @@
 // Exact fractions of any size.
 //
-// The claims compare fractions by cross-multiplying, since a/b == c/d just when a*d == c*b.
+// Arithmetic is claimed to be exact in two ways. The claims with `is_ratio` cross-multiply, since
+// a/b == c/d just when a*d == c*b, and those are the ones that importers can use. The claims with
+// `exact` give the answer as a Ratio, which is private, and is what the meaning of a text is made
+// of.
 
 import big { Integer, Nat }
 import ./ratio {

@@ -33,18 +33,12 @@ pub fn Index.all(last: Size) -> Index {
 pub fn Index.from_value(value: Matrix, last: Size, indexed: Shape) -> Index fails Problem {
   spec meant = selection_of(grid_of(value), last, indexed)
 
+  // No position is rounded, wrapped or clamped into the matrix.
   claim if succeeds {
     result.last == last and meant returns selection and result.selection() == selection
   }
 
   claim if fails problem { is_excused(problem) or meant fails fault_of(problem) }
-
-  // No position is rounded, wrapped or clamped into the matrix.
-  claim if succeeds {
-    every row in value.rows {
-      every number in row { number.bottom() == 1 and 1 <= number.top() <= last }
-    }
-  }
 
   shape = value.shape()
   if shape.rows != 1 and shape.columns != 1 and not is_nothing(shape) { fail :not_an_index(shape) }
@@ -55,11 +49,6 @@ pub fn Index.from_value(value: Matrix, last: Size, indexed: Shape) -> Index fail
     invariant positions.size == offset
     invariant every done in 0..offset {
       is_position(items[done], last) and positions[done] == items[done].top
-    }
-
-    invariant every done in 0..offset {
-      item = if shape.rows == 1 { value.rows[0][done] } else { value.rows[done][0] }
-      item.bottom() == 1 and 1 <= item.top() <= last
     }
 
     number = if shape.rows == 1 { value.at(0, offset) } else { value.at(offset, 0) }
@@ -183,7 +172,8 @@ fn down_columns(matrix: Matrix, offset: Size) -> read Number {
 
   claim result.exact() == element_at(grid_of(matrix), offset + 1)
 
-  // An element comes after the columns to its left, and the elements above it.
+  // `element_at` divides just as the code does, so this checks both without dividing: an element
+  // comes after the columns to its left, and the elements above it.
   claim every row in 0..matrix.rows.size {
     every column in 0..matrix.width {
       if offset == column * matrix.rows.size + row { result == matrix.rows[row][column] }

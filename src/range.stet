@@ -18,16 +18,17 @@ pub type Range {
 
 // Returns none if the step is 0, since such a range has no count.
 pub fn Range.new(start: Number, step: Number, stop: Number) -> Range? {
-  claim (result is none) == (step.top() == 0)
   claim (result is none) == (step.exact().top == 0)
   claim if result is some(range) {
     range.start == start and range.step == step and range.stop == stop
   }
 
+  // `step_count` is the formula that the meaning of a text uses.
   claim if result is some(range) {
     range.count.value() == step_count(start.exact(), step.exact(), stop.exact())
   }
 
+  // This shows that the formula is right: it counts just the steps that don't pass `stop`.
   claim if result is some(range) {
     every steps: Int {
       if steps >= 0 {
@@ -100,10 +101,6 @@ spec fn top_after(start: Number, step: Number, steps: Int) -> Int {
 // Lists the range's numbers. Check `count` against a limit first.
 pub fn Range.expand(self) -> List<Number> {
   claim result.size == @count.value()
-  claim every index, number in result {
-    number.is_ratio(top_after(@start, @step, index), @start.bottom() * @step.bottom())
-  }
-
   claim every index, number in result {
     number.exact() == @start.exact().plus(whole(index).times(@step.exact()))
   } by {

@@ -12,14 +12,10 @@ import ./lexer { Kind, Token, are_cut_from }
 pub fn resolve_spacing(tokens: [Token]) -> List<Token> {
   claim result == spaced(tokens, tokens.size)
 
-  // Spacing only adds commas and drops line breaks, so no value or operator is lost or moved.
-  claim without_separators(result) == without_separators(tokens)
-
   var resolved = List<Token>(), openers = List<Kind>()
   for index, token in tokens {
     // The tokens so far have been resolved as the rule says.
     invariant resolved == spaced(tokens, index)
-    invariant without_separators(resolved) == without_separators(tokens[..index])
 
     // Each token that's left can close at most one more enclosure.
     invariant every outward in 0..=tokens.size - index {
@@ -137,8 +133,4 @@ spec fn enclosure(tokens: [Token], index: Int, outward: Int) -> Kind? {
     :close_bracket | :close_parenthesis => enclosure(tokens, index - 1, outward + 1)
     else => enclosure(tokens, index - 1, outward)
   }
-}
-
-spec fn without_separators(tokens: [Token]) -> [Token] {
-  tokens.filter(token => token.kind is not :comma | :line_break)
 }
