@@ -1,6 +1,8 @@
 // Splits text into tokens. Spaces and line continuations show only as gaps between their spans.
+//
+// It also refuses a line of just `...`, in `Scanner.skip_continuation`.
 
-import ./errors { ParseError, Span, refusal }
+import ./errors { ParseError, Problem, Span, refusal }
 
 pub type Kind =
   | number
@@ -44,61 +46,120 @@ pub fn tokenize(text: Str) -> List<Token> {
     every start in 0..text.size { not starts_line_of_dots(text, start) }
   }
 
-  claim if fails ParseError { problem, span } {
-    (problem is :unexpected_character
-        and not starts_token(text, span.start)
-        and after_space(text, span.start) == span.start)
-      or (problem is :text_after_continuation and follows_continuation(text, span.start))
-      or (problem is :rows_left_out and starts_line_of_dots(text, span.start - span.column + 1))
-  }
+  claim if fails ParseError { problem, span } { has_problem(text, span, problem) }
 
-  var tokens = List<Token>(), at = 0, line = 1, line_start = 0
+  var scanner = Scanner { text }, tokens = List<Token>()
   loop {
-    invariant are_cut_from(tokens, text)
-    invariant after_space(text, at) == after_space(text, tokens.last()?.span.end else 0)
-    invariant line_start <= at
-    invariant (at == line_start) == (at == 0 or text.get(at - 1) is some('\n'))
-    invariant every start in 0..at { not starts_line_of_dots(text, start) }
+    decreases text.size - scanner.at
+    invariant scanner.text == text and scanner.has_met_no_line_of_dots()
+    invariant are_cut_from(tokens, text) and scanner.at == (tokens.last()?.span.end else 0)
 
-    from = at
-    at = text.bytes.skip(at, blanks)
-    prove at == after_blanks(text, from)
-    dots = at
-    is_continued = text.bytes[at..].starts_with("...")
-    if is_continued { at = text.bytes.skip(at + 3, blanks) }
-    prove if is_continued { at == after_blanks(text, dots + 3) }
-    proof if at < text.size { utf8_rest(text.bytes[at..]) }
-
-    // Only ASCII comes before this point, so bytes and columns count alike.
-    here = Span { start: at, end: at, line, column: at - line_start + 1 }
-    if is_continued and from == line_start and is_line_end(text.bytes[at..]) {
-      span = Span { start: dots, end: dots + 3, line, column: dots - line_start + 1 }
-      fail refusal(span, :rows_left_out)
-    }
-
-    (character, character_size) = text.bytes.decode_char(at) else {
-      prove at == after_space(text, from)
-      tokens.push(Token { kind: :end, span: here })
-      return tokens
-    }
-
-    first_character = Span { ..here, end: at + character_size }
-    if is_continued and character is not '\n' | '\r' {
-      fail refusal(first_character, :text_after_continuation)
-    }
-
-    (kind, size) =
-      first_token(text.bytes[at..]) else fail refusal(first_character, :unexpected_character)
-    at += size
-    if not is_continued { tokens.push(Token { kind, span: Span { ..here, end: at } }) }
-    if kind is :line_break {
-      line += 1
-      line_start = at
-    }
+    scanner.skip_space()
+    token = scanner.cut_token()
+    tokens.push(token)
+    if token.kind is :end { return tokens }
   }
 }
 
-fn is_line_end(rest: [u8]) -> Bool { rest is [] | ['\n', ..] | ['\r', '\n', ..] }
+// `at` is the next byte to read. It's on line number `line`, which starts at `line_start`.
+type Scanner { text: Str, at: Size = 0, line: Int = 1, line_start: Size = 0 }
+  claim @line_start <= @at <= @text.size and @line <= @line_start + 1
+  // It has read only ASCII, so it's never within a character, and bytes and columns count alike.
+  claim @at == 0 or @text[@at - 1] < 128
+  claim every method { @text == old @text and @at >= old @at }
+
+// It knows whether it's at the start of a line, and no line that it has gone into is just `...`.
+spec fn Scanner.has_met_no_line_of_dots(self) -> Bool {
+  (@at == @line_start) == (@at == 0 or @text.get(@at - 1) is some('\n'))
+    and every start in 0..@at { not starts_line_of_dots(@text, start) }
+}
+
+// Skips spaces, tabs and line continuations.
+fn Scanner.skip_space(edit self) {
+  proved require @has_met_no_line_of_dots()
+  claim if succeeds {
+    @at == after_space(@text, old @at) and after_space(@text, @at) == @at
+  }
+
+  claim if succeeds {
+    @has_met_no_line_of_dots() and not starts_line_of_dots(@text, @at)
+  }
+
+  claim if fails ParseError { problem, span } { has_problem(@text, span, problem) }
+
+  loop {
+    decreases @text.size - @at
+    invariant after_space(@text, @at) == after_space(@text, old @at) and @has_met_no_line_of_dots()
+
+    starts_line = @at == @line_start
+    @skip_blanks()
+    if not @text.bytes[@at..].starts_with("...") { return }
+    @skip_continuation(starts_line)
+  }
+}
+
+fn Scanner.skip_blanks(edit self) {
+  claim @at == after_blanks(@text, old @at)
+
+  @at = @text.bytes.skip(@at, blanks)
+}
+
+// Skips a `...` and the end of its line. `starts_line` says that only blanks come before it there.
+fn Scanner.skip_continuation(edit self, starts_line: Bool) {
+  proved require appears_at(@text, "...", @at)
+
+  dots = @next_span(3)
+  @at += 3
+  @skip_blanks()
+  line_break_size = match @text.bytes[@at..] {
+    [] => 0
+    ['\n', ..] => 1
+    ['\r', '\n', ..] => 2
+    // A carriage return by itself is out of place anywhere, and not just here.
+    ['\r', ..] => fail refusal(@next_character(), :unexpected_character)
+    else => fail refusal(@next_character(), :text_after_continuation)
+  }
+
+  // Other programs print a line of just `...` in place of rows, which would be lost unnoticed.
+  if starts_line { fail refusal(dots, :rows_left_out) }
+
+  @at += line_break_size
+  if line_break_size > 0 { @start_line() }
+}
+
+fn Scanner.cut_token(edit self) -> Token {
+  if @at == @text.size { return Token { kind: :end, span: @next_span(0) } }
+
+  (kind, size) =
+    first_token(@text.bytes[@at..]) else fail refusal(@next_character(), :unexpected_character)
+  token = Token { kind, span: @next_span(size) }
+  @at += size
+  if kind is :line_break { @start_line() }
+  token
+}
+
+// Counts the line break that was just read.
+fn Scanner.start_line(edit self) {
+  proved require @line_start < @at
+
+  @line += 1
+  @line_start = @at
+}
+
+// Returns the span of the next `size` bytes.
+fn Scanner.next_span(self, size: Size) -> Span {
+  proved require size <= @text.size - @at
+
+  Span { start: @at, end: @at + size, line: @line, column: @at - @line_start + 1 }
+}
+
+fn Scanner.next_character(self) -> Span {
+  proved require @at < @text.size
+
+  proof utf8_rest(@text.bytes[@at..])
+  (_, size) = @text.bytes.decode_char(@at) else never
+  @next_span(size)
+}
 
 // Returns the kind and size of the token that `rest` starts with.
 fn first_token(rest: [u8]) -> (Kind, Int)? {
@@ -164,6 +225,20 @@ pub spec fn are_cut_from(tokens: [Token], text: [u8]) -> Bool {
       and is_spelled(token.kind, text[token.span.start..token.span.end])
   }
 }
+
+// Whether `text` really has this problem at `span`.
+spec fn has_problem(text: [u8], span: Span, problem: Problem) -> Bool {
+  match problem {
+    :unexpected_character =>
+      not starts_token(text, span.start) and after_space(text, span.start) == span.start
+    :text_after_continuation => follows_continuation(text, span.start)
+    :rows_left_out => starts_line_of_dots(text, start_of_line(span))
+    else => false
+  }
+}
+
+// Columns are counted from 1, so `column - 1` bytes come before a span on its line.
+spec fn start_of_line(span: Span) -> Int { span.start - (span.column - 1) }
 
 // Where the spaces, tabs and line continuations at `from` end.
 spec fn after_space(text: [u8], from: Int) -> Int {
