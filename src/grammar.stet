@@ -29,7 +29,6 @@ pub spec type Level = sum | product | postfix
 pub spec fn expression(text: Str, tokens: [Token]) -> Parsed? {
   decreases (tokens.size, 6)
   claim if result is some(parsed) { parsed.rest.size < tokens.size }
-  claim if result is some(parsed) { depth_needed(tokens) == depth_needed(parsed.rest) }
 
   start = try chain(text, :sum, tokens)
   if first_kind(start.rest) is not :colon { return start }
@@ -60,7 +59,6 @@ pub spec fn chain(text: Str, level: Level, tokens: [Token]) -> Parsed? {
     },
   )
   claim if result is some(parsed) { parsed.rest.size < tokens.size }
-  claim if result is some(parsed) { depth_needed(tokens) == depth_needed(parsed.rest) }
 
   first = try match level {
     :sum => chain(text, :product, tokens)
@@ -80,7 +78,6 @@ pub spec fn rest_of_chain(
 ) -> Parsed? {
   decreases (tokens.size, 0)
   claim if result is some(parsed) { parsed.rest.size <= tokens.size }
-  claim if result is some(parsed) { depth_needed(tokens) == depth_needed(parsed.rest) }
 
   if level is :postfix and first_kind(tokens) is :quote {
     link = Link { span: reaching(first.span, tokens[0].span), action: :transpose }
@@ -124,7 +121,6 @@ spec fn operator_of(level: Level, kind: Kind) -> Operator? {
 pub spec fn signed(text: Str, is_exponent: Bool, tokens: [Token]) -> Parsed? {
   decreases (tokens.size, 3)
   claim if result is some(parsed) { parsed.rest.size < tokens.size }
-  claim if result is some(parsed) { depth_needed(tokens) == depth_needed(parsed.rest) }
 
   rest = after_signs(tokens)
   operand = try if is_exponent { primary(text, rest) } else { chain(text, :postfix, rest) }
@@ -134,7 +130,6 @@ pub spec fn signed(text: Str, is_exponent: Bool, tokens: [Token]) -> Parsed? {
 
 pub spec fn after_signs(tokens: [Token]) -> [Token] {
   claim result.size <= tokens.size
-  claim depth_needed(result) == depth_needed(tokens)
 
   if first_kind(tokens) is :plus | :minus { after_signs(tokens[1..]) } else { tokens }
 }
@@ -150,7 +145,6 @@ pub spec fn has_odd_minuses(tokens: [Token]) -> Bool {
 pub spec fn primary(text: Str, tokens: [Token]) -> Parsed? {
   decreases (tokens.size, 1)
   claim if result is some(parsed) { parsed.rest.size < tokens.size }
-  claim if result is some(parsed) { depth_needed(tokens) == depth_needed(parsed.rest) }
 
   Token { kind, span } = try tokens.first()
   match kind {
@@ -167,7 +161,6 @@ pub spec fn primary(text: Str, tokens: [Token]) -> Parsed? {
 pub spec fn rest_of_parentheses(text: Str, start: Span, tokens: [Token]) -> Parsed? {
   decreases (tokens.size, 7)
   claim if result is some(parsed) { parsed.rest.size < tokens.size }
-  claim if result is some(parsed) { depth_needed(tokens) == depth_needed(parsed.rest) + 1 }
 
   inner = try expression(text, tokens)
   if first_kind(inner.rest) is not :close_parenthesis { return none }
@@ -177,7 +170,6 @@ pub spec fn rest_of_parentheses(text: Str, start: Span, tokens: [Token]) -> Pars
 pub spec fn rest_of_call(text: Str, name: Name, earlier: [Argument], tokens: [Token]) -> Parsed? {
   decreases (tokens.size, 7)
   claim if result is some(parsed) { parsed.rest.size < tokens.size }
-  claim if result is some(parsed) { depth_needed(tokens) == depth_needed(parsed.rest) + 1 }
 
   (argument, rest) = if first_kind(tokens) is :colon {
     (Argument.colon(tokens[0].span), tokens[1..])
@@ -206,7 +198,6 @@ pub spec fn rest_of_brackets(
 ) -> Parsed? {
   decreases (tokens.size, 9)
   claim if result is some(parsed) { parsed.rest.size < tokens.size }
-  claim if result is some(parsed) { depth_needed(tokens) == depth_needed(parsed.rest) + 1 }
 
   if rows.size > Size.max_items() { return none }
   match first_kind(tokens) {
@@ -223,7 +214,6 @@ pub spec fn rest_of_brackets(
 pub spec fn row(text: Str, tokens: [Token]) -> Parsed? {
   decreases (tokens.size, 8)
   claim if result is some(parsed) { parsed.rest.size < tokens.size }
-  claim if result is some(parsed) { depth_needed(tokens) == depth_needed(parsed.rest) }
 
   rest_of_row(text, (try tokens.first()).span, [], tokens)
 }
@@ -231,7 +221,6 @@ pub spec fn row(text: Str, tokens: [Token]) -> Parsed? {
 pub spec fn rest_of_row(text: Str, start: Span, blocks: [Expression], tokens: [Token]) -> Parsed? {
   decreases (tokens.size, 7)
   claim if result is some(parsed) { parsed.rest.size < tokens.size }
-  claim if result is some(parsed) { depth_needed(tokens) == depth_needed(parsed.rest) }
 
   block = try expression(text, tokens)
   has_comma = first_kind(block.rest) is :comma
@@ -247,20 +236,6 @@ pub spec fn rest_of_row(text: Str, start: Span, blocks: [Expression], tokens: [T
 }
 
 pub spec fn first_kind(tokens: [Token]) -> Kind { tokens.first()?.kind else :end }
-
-// How many brackets or parentheses have to be open before `tokens`, for each ] or ) to close one
-// and each line break to be inside one. So the claims above say that no other line break is read.
-pub spec fn depth_needed(tokens: [Token]) -> Int {
-  claim result >= 0
-
-  match first_kind(tokens) {
-    :end => 0
-    :open_bracket | :open_parenthesis => max(depth_needed(tokens[1..]) - 1, 0)
-    :close_bracket | :close_parenthesis => depth_needed(tokens[1..]) + 1
-    :line_break => max(depth_needed(tokens[1..]), 1)
-    else => depth_needed(tokens[1..])
-  }
-}
 
 spec fn node(first: Span, last: Span, form: Form, rest: [Token]) -> Parsed {
   Parsed { tree: Expression { span: reaching(first, last), form }, rest }

@@ -3,9 +3,9 @@
 import ./arithmetic { Operator }
 import ./errors { ParseError, Span, is_syntax, refusal }
 import ./grammar { Parsed }
-import ./lexer { Kind, Token, are_cut_from, tokenize }
+import ./lexer { Kind, Token, tokenize }
 import ./matrix { Direction }
-import ./spacing { bare_row_needs_brackets, resolve_spacing, spaced, starts_bare_row }
+import ./spacing { Resolved, has_bare_row, resolve_spacing, spaced }
 
 // How deep brackets and parentheses may nest. Each level takes room on the stack.
 pub const max_nesting = 64
@@ -78,12 +78,7 @@ spec fn Parser.has_read(self, tree: Expression, expected: Parsed?) -> Bool {
 
 // The tree that the spacing rule and the grammar give to `text`, if there's one.
 pub spec fn tree_of(text: Str, tokens: [Token]) -> Expression? {
-  // Rows without brackets have none.
-  claim every index in 0..tokens.size {
-    if are_cut_from(tokens, text) and starts_bare_row(tokens, index) { result is none }
-  } by {
-    bare_row_needs_brackets(text, tokens, index)
-  }
+  if has_bare_row(tokens) { return none }
 
   parsed = try grammar.expression(text, spaced(tokens, tokens.size))
   if grammar.first_kind(parsed.rest) is :end { parsed.tree } else { none }
@@ -99,14 +94,16 @@ pub fn parse_tree(text: Str) -> Expression fails ParseError {
       or (is_syntax(problem) and if tokenize(text) returns tokens { tree_of(text, tokens) is none })
   }
 
-  tokens = resolve_spacing(tokenize(text))
+  Resolved { tokens, bare_row } = resolve_spacing(tokenize(text))
   var parser = Parser { text, rest: tokens, last: Span { start: 0, end: 0, line: 1, column: 1 } }
   tree = parser.expression() catch TooDeep(_) {
     fail refusal(parser.last, :nested_too_deeply(max_nesting))
   }
 
-  if parser.eat(:line_break) { fail refusal(parser.next().span, :rows_need_brackets) }
   if parser.next().kind is not :end { fail refusal(parser.next().span, :expected(:end)) }
+
+  // The parser has read only the lines above a bare row, so any fault there was reported first.
+  if bare_row is some(sign) { fail refusal(sign, :rows_need_brackets) }
   tree
 }
 

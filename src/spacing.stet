@@ -1,21 +1,31 @@
 // Decides which spaces separate elements. It turns those into commas, so that the parser needn't
 // know about spacing at all.
-
-part proofs/spacing
+//
+// A line break that isn't directly inside brackets is only a space, so it's dropped. But then the
+// lines 1, -2 and -3 would be added up. So this also finds a bare row, which is one that was pasted
+// without brackets, for `parse_tree` to refuse.
 
 import ./errors { Span }
-import ./grammar { depth_needed }
-import ./lexer { Kind, Token, are_cut_from }
+import ./lexer { Kind, Token }
 
-// Also drops the line breaks that are only spaces. One that ends a row is kept, even if the row has
-// no brackets around it, so that the parser refuses that.
-pub fn resolve_spacing(tokens: [Token]) -> List<Token> {
-  claim result == spaced(tokens, tokens.size)
+// `bare_row` is the sign that starts the first bare row, if any. Then `tokens` end just above it.
+pub data Resolved { tokens: List<Token>, bare_row: Span? = none }
+
+pub fn resolve_spacing(tokens: [Token]) -> Resolved {
+  claim match result.bare_row {
+    none => not has_bare_row(tokens) and result.tokens == spaced(tokens, tokens.size)
+    some(span) => any sign in 1..tokens.size {
+      starts_bare_row(tokens, sign)
+        and span == tokens[sign].span
+        and result.tokens == spaced(tokens, sign - 1) + [Token { ..tokens[sign - 1], kind: :end }]
+    }
+  }
 
   var resolved = List<Token>(), openers = List<Kind>()
   for index, token in tokens {
     // The tokens so far have been resolved as the rule says.
     invariant resolved == spaced(tokens, index)
+    invariant every sign in 0..=index { not starts_bare_row(tokens, sign) }
 
     // Each token that's left can close at most one more enclosure.
     invariant every outward in 0..=tokens.size - index {
@@ -23,17 +33,21 @@ pub fn resolve_spacing(tokens: [Token]) -> List<Token> {
     }
 
     // Outside all enclosures, the line breaks since the last value or operator were dropped.
-    invariant if openers.is_empty() and not starts_bare_row(tokens, index) {
+    invariant if openers.is_empty() {
       is_after_value(tokens, index) == (resolved.last() is some(last) and ends_value(last.kind))
     }
 
     is_in_brackets = openers.last() is some(:open_bracket)
     if token.kind is :line_break and not is_in_brackets {
-      ends_bare_row = openers.is_empty()
-        and resolved.last() is some(above)
-        and ends_value(above.kind)
-        and tokens.get(index + 1)?.kind is some(:plus | :minus)
-      if not ends_bare_row { continue }
+      if openers.is_empty()
+          and resolved.last() is some(above)
+          and tokens.get(index + 1) is some(below)
+          and starts_row(above, below) {
+        resolved.push(Token { ..token, kind: :end })
+        return Resolved { tokens: resolved, bare_row: below.span }
+      }
+
+      continue
     }
 
     if is_in_brackets
@@ -48,7 +62,12 @@ pub fn resolve_spacing(tokens: [Token]) -> List<Token> {
     if token.kind is :close_bracket | :close_parenthesis { _ = openers.pop() }
   }
 
-  resolved
+  Resolved { tokens: resolved }
+}
+
+// A sign starts a row if it's first on its line, below a complete value.
+fn starts_row(above: Token, below: Token) -> Bool {
+  ends_value(above.kind) and below.kind is :plus | :minus
 }
 
 fn starts_element(previous: Token, token: Token, next: Token) -> Bool {
@@ -67,7 +86,8 @@ fn ends_value(kind: Kind) -> Bool {
 
 fn has_space_between(first: Token, second: Token) -> Bool { first.span.end < second.span.start }
 
-// The first `count` tokens, with a comma before each one that starts a new element.
+// The first `count` tokens, with a comma before each one that starts a new element, and without the
+// line breaks that aren't directly inside brackets.
 pub spec fn spaced(tokens: [Token], count: Int) -> [Token] {
   if not (0 < count <= tokens.size) { return [] }
   spaced(tokens, count - 1) + spaced_token(tokens, count - 1)
@@ -76,8 +96,7 @@ pub spec fn spaced(tokens: [Token], count: Int) -> [Token] {
 spec fn spaced_token(tokens: [Token], index: Int) -> [Token] {
   token = tokens.get(index) else return []
   if enclosure(tokens, index, 0) is not some(:open_bracket) {
-    is_space = token.kind is :line_break and not starts_bare_row(tokens, index + 1)
-    return if is_space { [] } else { [token] }
+    return if token.kind is :line_break { [] } else { [token] }
   }
 
   if not is_new_element(tokens, index) { return [token] }
@@ -97,6 +116,10 @@ spec fn is_new_element(tokens: [Token], index: Int) -> Bool {
   is_sign = token.kind is :plus | :minus
   is_value = token.kind is :number | :name | :open_bracket | :open_parenthesis
   follows_value and has_space_before and (is_value or (is_sign and not has_space_after))
+}
+
+pub spec fn has_bare_row(tokens: [Token]) -> Bool {
+  any index in 0..tokens.size { starts_bare_row(tokens, index) }
 }
 
 // Whether the token at `index` is a sign that starts a line below a complete value, outside all
