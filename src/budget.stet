@@ -86,8 +86,20 @@ pub fn Budget.pay_for(edit self, matrix: Matrix) fails Problem {
   }
 }
 
+// Makes a part, filler or the answer of `size`, from copies of the numbers that `element` gives.
+// It costs what a copy of it would, and nothing is made until it's checked and paid for.
+pub inline fn Budget.make(edit self, shape: Shape, element: fn(Size, Size) -> read Number) -> Matrix
+    fails Problem {
+  @admit_shape(shape)
+  Matrix.filled_by(shape, (row, column) => {
+    invariant shape.extent() <= old @work_left - @work_left
+
+    @admit_element(element(row, column))
+  })
+}
+
 // Checks a matrix that's about to be made, and pays as if all its numbers were short.
-pub fn Budget.admit_shape(edit self, shape: Shape) fails Problem {
+fn Budget.admit_shape(edit self, shape: Shape) fails Problem {
   claim if succeeds {
     is_within(shape, @limits.max_elements) and shape.extent() <= old @work_left - @work_left
   }
@@ -97,7 +109,7 @@ pub fn Budget.admit_shape(edit self, shape: Shape) fails Problem {
 }
 
 // Returns a copy of `number` for such a matrix, once it's checked and any extra length is paid for.
-pub fn Budget.admit_element(edit self, number: Number) -> Number fails Problem {
+fn Budget.admit_element(edit self, number: Number) -> Number fails Problem {
   claim if succeeds {
     result == number and number.bit_length() <= @limits.max_number_bits
   }

@@ -1,5 +1,6 @@
 // Blocks of zeros, of ones and of the identity, and the sizes that they're made from.
 
+import arrays
 import big { Integer }
 import ./budget { Budget, is_within }
 import ./errors { Problem }
@@ -55,14 +56,11 @@ pub fn fill(filler: Filler, rows: Integer, columns: Integer, edit budget: Budget
   claim before Matrix.filled_by(made, _) { is_within(made, old budget.limits.max_elements) }
 
   shape = budget.to_shape(rows, columns)
-  budget.admit_shape(shape)
   zero = Number.from_int(0)
   one = Number.from_int(1)
-  block = Matrix.filled_by(shape, (row, column) => {
-    invariant shape.extent() <= old budget.work_left - budget.work_left
-
+  block = budget.make(shape, (row, column) => {
     is_one = filler is :ones or (filler is :eye and row == column)
-    budget.admit_element(if is_one { one } else { zero })
+    if is_one { one } else { zero }
   })
 
   prove every row in 0..shape.rows {
@@ -88,7 +86,7 @@ pub fn size_along(shape: Shape, dimension: Matrix) -> Size? {
   }
 }
 
-pub fn row_of_sizes(sizes: [Size], edit budget: Budget) -> Matrix fails Problem {
+pub fn row_of_sizes<count>(sizes: [Size; count], edit budget: Budget) -> Matrix fails Problem {
   spec meant = whole_row(sizes, old budget.limits.max_elements)
 
   claim if succeeds { meant returns grid and grid_of(result) == grid }
@@ -100,13 +98,8 @@ pub fn row_of_sizes(sizes: [Size], edit budget: Budget) -> Matrix fails Problem 
   claim before Matrix.filled_by(made, _) { is_within(made, old budget.limits.max_elements) }
 
   shape = Shape { rows: 1, columns: sizes.size }
-  budget.admit_shape(shape)
-  row = Matrix.filled_by(shape, (_, column) => {
-    invariant shape.extent() <= old budget.work_left - budget.work_left
-
-    budget.admit_element(Number.from_int(sizes[column]))
-  })
-
+  numbers = arrays.map(sizes, Number.from_int)
+  row = budget.make(shape, (_, column) => numbers[column])
   prove every column in 0..shape.columns { row.rows[0][column].exact() == whole(sizes[column]) }
   row
 }

@@ -99,13 +99,7 @@ pub fn crossing(matrix: Matrix, rows: Index, columns: Index, edit budget: Budget
   claim before Matrix.filled_by(made, _) { is_within(made, old budget.limits.max_elements) }
 
   shape = Shape { rows: rows.count(), columns: columns.count() }
-  budget.admit_shape(shape)
-  part = Matrix.filled_by(shape, (row, column) => {
-    invariant shape.extent() <= old budget.work_left - budget.work_left
-
-    budget.admit_element(inside(matrix, rows.at(row), columns.at(column)))
-  })
-
+  part = budget.make(shape, (row, column) => inside(matrix, rows.at(row), columns.at(column)))
   prove every row in 0..shape.rows {
     every column in 0..shape.columns {
       part.rows[row][column]
@@ -138,15 +132,9 @@ pub fn pick(matrix: Matrix, index: Index, edit budget: Budget) -> Matrix fails P
   claim before Matrix.filled_by(made, _) { is_within(made, old budget.limits.max_elements) }
 
   shape = picked_shape(matrix.shape(), index)
-  budget.admit_shape(shape)
 
   // The part is a row or a column, so one of `row` and `column` is 0.
-  part = Matrix.filled_by(shape, (row, column) => {
-    invariant shape.extent() <= old budget.work_left - budget.work_left
-
-    budget.admit_element(down_columns(matrix, index.at(row + column)))
-  })
-
+  part = budget.make(shape, (row, column) => down_columns(matrix, index.at(row + column)))
   prove every row in 0..shape.rows {
     every column in 0..shape.columns { part.rows[row][column].exact() == meant.at(row, column) }
   }
