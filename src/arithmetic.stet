@@ -2,7 +2,7 @@
 
 import big
 import ./assembly { Value }
-import ./budget { Budget, work_for }
+import ./budget { Budget }
 import ./errors { Problem }
 import ./grid {
   applied, calculated, dot, equal_cells, fault_of, grid_of, is_defined, is_excused, multiplied,
@@ -77,7 +77,7 @@ fn elementwise(operation: Operation, left: Value, right: Value, edit budget: Bud
     fail Problem.operands_disagree(left.block(), right.block())
   }
 
-  budget.spend(shape.rows)
+  budget.admit_elementwise(shape)
   answers = Matrix.filled_by(shape, (row, column) => {
     invariant budget.work_left <= old budget.work_left
 
@@ -122,10 +122,8 @@ fn matrix_product(left: Value, right: Value, edit budget: Budget) -> Matrix {
     fail Problem.operands_disagree(left.block(), right.block())
   }
 
-  // A column times a row is far larger than either.
   shape = Shape { rows: left.matrix.rows.size, columns: right.matrix.width }
-  budget.check_shape(shape)
-  budget.spend(i128(shape.rows) * (shape.columns + 1))
+  budget.admit_product(shape)
 
   product = Matrix.filled_by(
     shape,
@@ -187,8 +185,7 @@ fn calculate(operation: Operation, left: Number, right: Number, edit budget: Bud
     :raise => raise(left, right, edit budget)
   }
 
-  budget.check_number(answer)
-  budget.spend(max(work_for(answer), max(work_for(left), work_for(right))))
+  budget.admit_calculation(left, right, answer)
   answer
 }
 
@@ -223,8 +220,7 @@ fn raise(base: Number, exponent: Number, edit budget: Budget) -> Number {
     proof next_bit_of_power(base.exact(), size, bit)
     power = power.mul(power)
     if exponent.numerator.magnitude.has_bit(bit) { power = power.mul(base) }
-    budget.check_number(power)
-    budget.spend(work_for(power))
+    budget.admit_partial_power(power)
   }
 
   proof power_of_zero(base.exact(), size)

@@ -4,8 +4,7 @@
 
 import ./arithmetic { apply, negated }
 import ./assembly { Value, assemble }
-import ./budget { Budget, is_within, work_for }
-import ./decimals { read_decimal }
+import ./budget { Budget, is_within }
 import ./errors { ParseError, Problem, Wanted, refusal }
 import ./filler { Filler, fill, read_size, read_sizes, row_of_sizes, size_along }
 import ./grid { equal_cells, fault_of, grid_of, is_excused, single, stepped }
@@ -75,27 +74,19 @@ fn Evaluator.evaluate_form(edit self, form: Form) -> Matrix fails ParseError | P
 
   match form {
     :number(spelling) => {
-      // A short spelling can stand for a huge number, so read no more than can be paid for.
-      limits = @budget.limits
-      max_bits = min(limits.max_number_bits, @budget.affordable_bits())
-      number = read_decimal(spelling, max_bits) else {
-        if max_bits < limits.max_number_bits { fail Problem.too_much_work(limits.max_work) }
-        fail Problem.number_too_long(max_bits)
-      }
-
-      @budget.spend(work_for(number))
+      number = @budget.read_number(spelling)
       proof equal_cells(Matrix.from_number(number), single(number.exact()))
       Matrix.from_number(number)
     }
     :name(name) => {
       named = @names.get(name) else fail Problem.unknown_name(name)
-      @budget.pay_for(named)
+      @budget.pay_for_copy(named)
       named
     }
     :call(call) => @evaluate_call(call)
     :negated(operand) => {
       value = @evaluate(operand)
-      @budget.pay_for(value.matrix)
+      @budget.pay_for_copy(value.matrix)
       negated(value.matrix)
     }
     :range(start, step, stop) => {
@@ -304,7 +295,7 @@ fn Evaluator.act_on(edit self, value: Value, action: Action) -> Matrix fails Par
     :transpose => {
       // It's safe to make this first, since `value` was paid for, and is about as large.
       turned = value.matrix.transposed()
-      @budget.pay_for(turned)
+      @budget.pay_for_copy(turned)
       turned
     }
     :apply(operator, operand) => {
@@ -322,8 +313,7 @@ fn Evaluator.expand(edit self, start: Number, step: Number, stop: Number) -> Mat
   claim if succeeds { result.width <= old @budget.work_left - @budget.work_left }
 
   range = Range.new(start, step, stop) else fail :zero_step
-  count = @budget.check_range(range)
-  @budget.spend(i128(count) * max(work_for(range.start), work_for(range.step)))
+  @budget.admit_range(range)
 
   numbers = range.expand()
   for number in numbers { @budget.check_number(number) }
