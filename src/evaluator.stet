@@ -15,7 +15,7 @@ import ./meaning {
   part_meaning, size_meaning,
 }
 import ./number { Number }
-import ./parser { Action, Argument, Call, Expression, Form }
+import ./parser { Action, Argument, Call, Expression, Form, Link }
 import ./parts { Index, crossing, pick }
 import ./range { Range }
 import ./ratio { whole }
@@ -73,16 +73,8 @@ fn Evaluator.evaluate_form(edit self, form: Form) -> Matrix fails ParseError | P
   }
 
   match form {
-    :number(spelling) => {
-      number = @budget.read_number(spelling)
-      proof equal_cells(Matrix.from_number(number), single(number.exact()))
-      Matrix.from_number(number)
-    }
-    :name(name) => {
-      named = @names.get(name) else fail Problem.unknown_name(name)
-      @budget.pay_for_copy(named)
-      named
-    }
+    :number(spelling) => @evaluate_number(spelling)
+    :name(name) => @evaluate_name(name)
     :call(call) => @evaluate_call(call)
     :negated(operand) => {
       value = @evaluate(operand)
@@ -96,24 +88,45 @@ fn Evaluator.evaluate_form(edit self, form: Form) -> Matrix fails ParseError | P
       @expand(first, stride, last)
     }
     :joined(direction, blocks) => assemble(@evaluate_each(blocks), direction)
-    :chain(first, links) => {
-      var value = @evaluate(first)
-      spec scope = @scope()
-      spec start = value.piece()
-      for index, link in links {
-        invariant after_links(start, links, index, scope) returns piece and value.piece() == piece
-
-        proof first_bad_link_decides(start, links, index + 1, scope)
-        matrix = @act_on(value, link.action) catch Problem(problem) {
-          fail refusal(link.span, problem)
-        }
-
-        value = Value { span: link.span, matrix }
-      }
-
-      take value.matrix
-    }
+    :chain(first, links) => @follow_links(@evaluate(first), links)
   }
+}
+
+fn Evaluator.evaluate_number(edit self, spelling: Str) -> Matrix fails Problem {
+  number = @budget.read_number(spelling)
+  proof equal_cells(Matrix.from_number(number), single(number.exact()))
+  Matrix.from_number(number)
+}
+
+fn Evaluator.evaluate_name(edit self, name: Str) -> Matrix fails Problem {
+  named = @names.get(name) else fail :unknown_name(name)
+  @budget.pay_for_copy(named)
+  named
+}
+
+// Applies each link of a chain in turn to the value so far.
+fn Evaluator.follow_links(edit self, take first: Value, links: [Link]) -> Matrix fails ParseError {
+  spec scope = (old self).scope()
+  spec start = (old first).piece()
+  spec meant = after_links(start, links, links.size, scope)
+
+  claim if succeeds { meant returns piece and grid_of(result) == piece.grid }
+  claim if fails ParseError { problem, .. } { is_excused(problem) or meant fails fault_of(problem) }
+  claim identical(@scope(), scope)
+  claim if succeeds {
+    result.shape().extent() <= (old first).extent() + old @budget.work_left - @budget.work_left
+  }
+
+  var value = first
+  for index, link in links {
+    invariant after_links(start, links, index, scope) returns piece and value.piece() == piece
+
+    proof first_bad_link_decides(start, links, index + 1, scope)
+    matrix = @act_on(value, link.action) catch Problem(problem) { fail refusal(link.span, problem) }
+    value = Value { span: link.span, matrix }
+  }
+
+  take value.matrix
 }
 
 fn Evaluator.evaluate_call(edit self, call: Call) -> Matrix fails ParseError | Problem {
