@@ -5,9 +5,9 @@ pub module
 // Anyone may type the text, so every index, sum and conversion has to be proved safe.
 must only panic explicitly
 
-import ./src/budget { Budget, is_within }
+import ./src/budget { is_within }
 import ./src/errors
-import ./src/evaluator { Evaluator, Names }
+import ./src/evaluator { Evaluator }
 import ./src/grid { fault_of, grid_of, is_excused }
 import ./src/lexer { starts_line_of_dots, tokenize }
 import ./src/matrix
@@ -71,6 +71,6 @@ pub fn parse(text: Str, names: Map<Text, Matrix> = Map(), limits: Limits = Limit
   // No range is expanded unless its exact count is within the limit.
   claim before Range.expand(expanded) { expanded.count.value() <= limits.max_elements }
 
-  var evaluator = Evaluator { names: Names { given: names }, budget: Budget.new(limits) }
+  var evaluator = Evaluator.new(names, limits)
   evaluator.evaluate(parse_tree(text)).matrix
 }

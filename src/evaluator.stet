@@ -1,10 +1,14 @@
 // Works out the matrix that a tree stands for.
 //
 // A Problem is reported at the innermost expression or link that it came from.
+//
+// The claims of each step compare it with `meant`, which is what its part of the tree means by
+// src/meaning.stet. If the step succeeds, it gives just that value, and has paid for it. If it
+// fails, that's for the reason why there's no value, or for a limit that the meaning leaves out.
 
 import ./arithmetic { apply, negated }
 import ./assembly { Value, assemble }
-import ./budget { Budget, is_within }
+import ./budget { Budget, Limits, is_within }
 import ./errors { ParseError, Problem, Wanted, refusal }
 import ./filler { Filler, fill, read_size, read_sizes, row_of_sizes, size_along }
 import ./grid { equal_cells, fault_of, grid_of, is_excused, single, stepped }
@@ -12,7 +16,7 @@ import ./matrix { Matrix, Shape }
 import ./meaning {
   Scope, acted_on, after_links, argument_meaning, call_meaning, filler_meaning,
   first_bad_block_decides, first_bad_link_decides, form_meaning, index_meaning, meaning, meanings,
-  part_meaning, size_meaning,
+  outcome, part_meaning, size_meaning,
 }
 import ./number { Number }
 import ./parser { Action, Argument, Call, Expression, Form, Link }
@@ -21,15 +25,23 @@ import ./range { Range }
 import ./ratio { whole }
 
 // The caller's names, and within an index, the last position. That hides any `end` of the caller's.
-pub data Names { given: read Map<Text, Matrix>, end: read Matrix? = none }
+data Names { given: read Map<Text, Matrix>, end: read Matrix? = none }
 
 fn Names.get(self, name: Str) -> read Matrix? {
   if name == "end" and @end is some(last) { last } else { @given.get(name) }
 }
 
-pub data Evaluator { names: Names, budget: Budget }
+pub type Evaluator { names: Names, budget: Budget }
+  // No step changes what a name means, or the limits.
+  claim every method {
+    identical(@scope(), (old self).scope()) and @budget.limits == old @budget.limits
+  }
 
-pub spec fn Evaluator.scope(self) -> Scope {
+pub fn Evaluator.new(names: Map<Text, Matrix>, limits: Limits) -> Evaluator {
+  Evaluator { names: Names { given: names }, budget: Budget.new(limits) }
+}
+
+spec fn Evaluator.scope(self) -> Scope {
   Scope {
     names: @names.given,
     end: if @names.end is some(last) { grid_of(last) } else { none },
@@ -37,19 +49,22 @@ pub spec fn Evaluator.scope(self) -> Scope {
   }
 }
 
+// Whether the work that's been spent since `before` covers the rows, columns and elements of
+// `matrix`. That's what lets `max_work` limit the size of a result by itself.
+spec fn Evaluator.has_paid_for(self, matrix: Matrix, before: Evaluator) -> Bool {
+  matrix.shape().extent() <= before.budget.work_left - @budget.work_left
+}
+
 pub fn Evaluator.evaluate(edit self, expression: Expression) -> Value fails ParseError {
   spec meant = meaning(expression, (old self).scope())
 
   claim if succeeds { meant returns piece and result.piece() == piece }
   claim if fails ParseError { problem, .. } { is_excused(problem) or meant fails fault_of(problem) }
-
-  claim identical(@scope(), (old self).scope())
-  claim @budget.limits == old @budget.limits
   claim if succeeds {
     is_within(result.matrix.shape(), @budget.limits.max_elements)
   }
 
-  claim if succeeds { result.extent() <= old @budget.work_left - @budget.work_left }
+  claim if succeeds { @has_paid_for(result.matrix, old self) }
   claim before Range.expand(expanded) { expanded.count.value() <= old @budget.limits.max_elements }
 
   {
@@ -62,15 +77,10 @@ pub fn Evaluator.evaluate(edit self, expression: Expression) -> Value fails Pars
 }
 
 fn Evaluator.evaluate_form(edit self, form: Form) -> Matrix fails ParseError | Problem {
-  spec meant = form_meaning(form, (old self).scope())
+  spec meant = outcome(() => form_meaning(form, (old self).scope()))
 
-  claim if succeeds { meant returns grid and grid_of(result) == grid }
-  claim if fails ParseError { problem, .. } { is_excused(problem) or meant fails fault_of(problem) }
-  claim if fails Problem(problem) { is_excused(problem) or meant fails fault_of(problem) }
-  claim identical(@scope(), (old self).scope())
-  claim if succeeds {
-    result.shape().extent() <= old @budget.work_left - @budget.work_left
-  }
+  claim if succeeds { meant.gives(result) and @has_paid_for(result, old self) }
+  claim if fails ParseError { problem, .. } | Problem(problem) { meant.allows(problem) }
 
   match form {
     :number(spelling) => @evaluate_number(spelling)
@@ -104,41 +114,11 @@ fn Evaluator.evaluate_name(edit self, name: Str) -> Matrix fails Problem {
   named
 }
 
-// Applies each link of a chain in turn to the value so far.
-fn Evaluator.follow_links(edit self, take first: Value, links: [Link]) -> Matrix fails ParseError {
-  spec scope = (old self).scope()
-  spec start = (old first).piece()
-  spec meant = after_links(start, links, links.size, scope)
-
-  claim if succeeds { meant returns piece and grid_of(result) == piece.grid }
-  claim if fails ParseError { problem, .. } { is_excused(problem) or meant fails fault_of(problem) }
-  claim identical(@scope(), scope)
-  claim if succeeds {
-    result.shape().extent() <= (old first).extent() + old @budget.work_left - @budget.work_left
-  }
-
-  var value = first
-  for index, link in links {
-    invariant after_links(start, links, index, scope) returns piece and value.piece() == piece
-
-    proof first_bad_link_decides(start, links, index + 1, scope)
-    matrix = @act_on(value, link.action) catch Problem(problem) { fail refusal(link.span, problem) }
-    value = Value { span: link.span, matrix }
-  }
-
-  take value.matrix
-}
-
 fn Evaluator.evaluate_call(edit self, call: Call) -> Matrix fails ParseError | Problem {
-  spec meant = call_meaning(call, (old self).scope())
+  spec meant = outcome(() => call_meaning(call, (old self).scope()))
 
-  claim if succeeds { meant returns grid and grid_of(result) == grid }
-  claim if fails ParseError { problem, .. } { is_excused(problem) or meant fails fault_of(problem) }
-  claim if fails Problem(problem) { is_excused(problem) or meant fails fault_of(problem) }
-  claim identical(@scope(), (old self).scope())
-  claim if succeeds {
-    result.shape().extent() <= old @budget.work_left - @budget.work_left
-  }
+  claim if succeeds { meant.gives(result) and @has_paid_for(result, old self) }
+  claim if fails ParseError { problem, .. } | Problem(problem) { meant.allows(problem) }
 
   name = call.name
   if @names.get(name.text) is some(named) { return @evaluate_part(named, call) }
@@ -149,15 +129,10 @@ fn Evaluator.evaluate_call(edit self, call: Call) -> Matrix fails ParseError | P
 
 fn Evaluator.evaluate_part(edit self, named: Matrix, call: Call) -> Matrix
     fails ParseError | Problem {
-  spec meant = part_meaning(grid_of(named), call, (old self).scope())
+  spec meant = outcome(() => part_meaning(grid_of(named), call, (old self).scope()))
 
-  claim if succeeds { meant returns grid and grid_of(result) == grid }
-  claim if fails ParseError { problem, .. } { is_excused(problem) or meant fails fault_of(problem) }
-  claim if fails Problem(problem) { is_excused(problem) or meant fails fault_of(problem) }
-  claim identical(@scope(), (old self).scope())
-  claim if succeeds {
-    result.shape().extent() <= old @budget.work_left - @budget.work_left
-  }
+  claim if succeeds { meant.gives(result) and @has_paid_for(result, old self) }
+  claim if fails ParseError { problem, .. } | Problem(problem) { meant.allows(problem) }
 
   shape = named.shape()
   match call.arguments {
@@ -183,7 +158,6 @@ fn Evaluator.evaluate_index(edit self, argument: Argument, last: Size, indexed: 
   }
 
   claim if fails ParseError { problem, .. } { is_excused(problem) or meant fails fault_of(problem) }
-  claim identical(@scope(), (old self).scope())
   claim if succeeds { @budget.work_left <= old @budget.work_left }
 
   :given(expression) = argument else return Index.all(last)
@@ -197,15 +171,10 @@ fn Evaluator.evaluate_index(edit self, argument: Argument, last: Size, indexed: 
 
 fn Evaluator.evaluate_filler(edit self, filler: Filler, call: Call) -> Matrix
     fails ParseError | Problem {
-  spec meant = filler_meaning(filler, call, (old self).scope())
+  spec meant = outcome(() => filler_meaning(filler, call, (old self).scope()))
 
-  claim if succeeds { meant returns grid and grid_of(result) == grid }
-  claim if fails ParseError { problem, .. } { is_excused(problem) or meant fails fault_of(problem) }
-  claim if fails Problem(problem) { is_excused(problem) or meant fails fault_of(problem) }
-  claim identical(@scope(), (old self).scope())
-  claim if succeeds {
-    result.shape().extent() <= old @budget.work_left - @budget.work_left
-  }
+  claim if succeeds { meant.gives(result) and @has_paid_for(result, old self) }
+  claim if fails ParseError { problem, .. } | Problem(problem) { meant.allows(problem) }
 
   (rows, columns) = match call.arguments {
     [only] => read_sizes(@evaluate_argument(only, :sizes)) else fail unwanted(only, :sizes)
@@ -220,15 +189,10 @@ fn Evaluator.evaluate_filler(edit self, filler: Filler, call: Call) -> Matrix
 }
 
 fn Evaluator.evaluate_size(edit self, call: Call) -> Matrix fails ParseError | Problem {
-  spec meant = size_meaning(call, (old self).scope())
+  spec meant = outcome(() => size_meaning(call, (old self).scope()))
 
-  claim if succeeds { meant returns grid and grid_of(result) == grid }
-  claim if fails ParseError { problem, .. } { is_excused(problem) or meant fails fault_of(problem) }
-  claim if fails Problem(problem) { is_excused(problem) or meant fails fault_of(problem) }
-  claim identical(@scope(), (old self).scope())
-  claim if succeeds {
-    result.shape().extent() <= old @budget.work_left - @budget.work_left
-  }
+  claim if succeeds { meant.gives(result) and @has_paid_for(result, old self) }
+  claim if fails ParseError { problem, .. } | Problem(problem) { meant.allows(problem) }
 
   match call.arguments {
     [only] => {
@@ -248,12 +212,10 @@ fn Evaluator.evaluate_size(edit self, call: Call) -> Matrix fails ParseError | P
 // Works out an argument that isn't an index, and so can't be `:`.
 fn Evaluator.evaluate_argument(edit self, argument: Argument, wanted: Wanted) -> Matrix
     fails ParseError {
-  spec meant = argument_meaning(argument, (old self).scope())
+  spec meant = outcome(() => argument_meaning(argument, (old self).scope()))
 
-  claim if succeeds { meant returns grid and grid_of(result) == grid }
-  claim if fails ParseError { problem, .. } { is_excused(problem) or meant fails fault_of(problem) }
-  claim identical(@scope(), (old self).scope())
-  claim if succeeds { @budget.work_left <= old @budget.work_left }
+  claim if succeeds { meant.gives(result) and @has_paid_for(result, old self) }
+  claim if fails ParseError { problem, .. } { meant.allows(problem) }
 
   :given(expression) = argument else fail unwanted(argument, wanted)
   @evaluate(expression).matrix
@@ -274,7 +236,6 @@ fn Evaluator.evaluate_each(edit self, blocks: [Expression]) -> List<Value> fails
   }
 
   claim if fails ParseError { problem, .. } { is_excused(problem) or meant fails fault_of(problem) }
-  claim identical(@scope(), scope)
   claim if succeeds {
     result.sum(value => value.extent()) <= old @budget.work_left - @budget.work_left
   }
@@ -293,13 +254,35 @@ fn Evaluator.evaluate_each(edit self, blocks: [Expression]) -> List<Value> fails
   values
 }
 
-fn Evaluator.act_on(edit self, value: Value, action: Action) -> Matrix fails ParseError | Problem {
-  spec meant = acted_on(value.piece(), action, (old self).scope())
+// Applies each link of a chain in turn to the value so far.
+fn Evaluator.follow_links(edit self, take first: Value, links: [Link]) -> Matrix fails ParseError {
+  spec scope = (old self).scope()
+  spec start = (old first).piece()
+  spec meant = outcome(() => after_links(start, links, links.size, scope).grid)
 
-  claim if succeeds { meant returns grid and grid_of(result) == grid }
-  claim if fails ParseError { problem, .. } { is_excused(problem) or meant fails fault_of(problem) }
-  claim if fails Problem(problem) { is_excused(problem) or meant fails fault_of(problem) }
-  claim identical(@scope(), (old self).scope())
+  claim if succeeds { meant.gives(result) }
+  claim if fails ParseError { problem, .. } { meant.allows(problem) }
+  claim if succeeds {
+    result.shape().extent() <= (old first).extent() + old @budget.work_left - @budget.work_left
+  }
+
+  var value = first
+  for index, link in links {
+    invariant after_links(start, links, index, scope) returns piece and value.piece() == piece
+
+    proof first_bad_link_decides(start, links, index + 1, scope)
+    matrix = @act_on(value, link.action) catch Problem(problem) { fail refusal(link.span, problem) }
+    value = Value { span: link.span, matrix }
+  }
+
+  take value.matrix
+}
+
+fn Evaluator.act_on(edit self, value: Value, action: Action) -> Matrix fails ParseError | Problem {
+  spec meant = outcome(() => acted_on(value.piece(), action, (old self).scope()))
+
+  claim if succeeds { meant.gives(result) }
+  claim if fails ParseError { problem, .. } | Problem(problem) { meant.allows(problem) }
   claim if succeeds {
     result.shape().extent() <= value.extent() + old @budget.work_left - @budget.work_left
   }

@@ -2,9 +2,11 @@
 
 import ./budget { is_within }
 import ./decimals { decimal_value }
+import ./errors { Problem }
 import ./filler { Filler }
 import ./grid {
-  Fault, Grid, Piece, applied, filled_with, grid_of, joined, single, size_of, stepped, whole_row,
+  Fault, Grid, Piece, applied, fault_of, filled_with, grid_of, is_excused, joined, single, size_of,
+  stepped, whole_row,
 }
 import ./lexer { Token }
 import ./matrix { Matrix, Shape }
@@ -18,6 +20,20 @@ pub spec data Scope { names: Map<Text, Matrix>, end: Grid?, max_elements: Size }
 pub spec fn Scope.named(self, name: Str) -> Grid? {
   if name == "end" and @end is not none { return @end }
   grid_of(try @names.get(name))
+}
+
+// A meaning as one value, for the evaluator's claims: a grid, or the reason why there's none.
+pub spec type Outcome = value(Grid) | fault(Fault)
+
+pub spec fn outcome(work_out: fn() -> Grid fails Fault) -> Outcome {
+  Outcome.value(work_out()) catch fault { :fault(fault) }
+}
+
+pub spec fn Outcome.gives(self, matrix: Matrix) -> Bool { self == :value(grid_of(matrix)) }
+
+// Whether code may refuse with `problem`, because that's the fault, or is excused in any case.
+pub spec fn Outcome.allows(self, problem: Problem) -> Bool {
+  self == :fault(fault_of(problem)) or is_excused(problem)
 }
 
 pub spec fn literal_meaning(text: Str, tokens: [Token], scope: Scope) -> Grid fails Fault {
