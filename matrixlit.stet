@@ -11,7 +11,7 @@ import ./src/evaluator { Evaluator }
 import ./src/grid { fault_of, grid_of, is_excused }
 import ./src/lexer { starts_line_of_dots, tokenize }
 import ./src/matrix
-import ./src/meaning { Scope, literal_meaning }
+import ./src/meaning { Scope, text_meaning }
 import ./src/number
 import ./src/parser { parse_tree }
 import ./src/range { Range }
@@ -38,7 +38,7 @@ pub fn parse(text: Str, names: Map<Text, Matrix> = Map(), limits: Limits = Limit
   // The result is just what the text means, by the spacing rule, the grammar and exact arithmetic.
   claim if succeeds {
     tokenize(text) returns tokens
-      and literal_meaning(text, tokens, scope) returns grid
+      and text_meaning(text, tokens, scope) returns grid
       and grid_of(result) == grid
   }
 
@@ -46,9 +46,7 @@ pub fn parse(text: Str, names: Map<Text, Matrix> = Map(), limits: Limits = Limit
   // Only the limits on bits, work and nesting can refuse one that has a meaning, or a fault in the
   // library's gcd.
   claim if fails ParseError { problem, .. } and not is_excused(problem) {
-    if tokenize(text) returns tokens {
-      literal_meaning(text, tokens, scope) fails fault_of(problem)
-    }
+    if tokenize(text) returns tokens { text_meaning(text, tokens, scope) fails fault_of(problem) }
   }
 
   // Rows that were pasted without their brackets are never added up.

@@ -1,4 +1,4 @@
-// A small calculator. Each argument is a literal, or NAME=LITERAL to name it for the later ones.
+// A small calculator. Each argument is a text to parse, or NAME=TEXT to name it for the later ones.
 // With no arguments, it runs some examples.
 
 import matrixlit { Matrix }

@@ -15,7 +15,7 @@ import ./ratio { already_reduced, next_bit_of_power, power_of_zero }
 pub type Operation = add | subtract | multiply | divide | raise
 
 pub type Operator =
-  // + - .* ./
+  // + - .* ./ .^
   | elementwise(Operation)
   // *
   | product

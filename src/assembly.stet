@@ -25,7 +25,7 @@ pub fn assemble(take values: List<Value>, direction: Direction) -> Matrix fails 
   spec pieces = given.map(value => value.piece())
   spec meant = joined(direction, pieces, pieces.size)
 
-  proved require values.sum(value => value.extent()) <= 1 << 56
+  proved require values.sum(value => value.extent()) <= Size.largest()
 
   // Nothing is padded, dropped or reordered.
   claim if succeeds { meant returns grid and grid_of(result) == grid }

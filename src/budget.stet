@@ -54,15 +54,15 @@ pub fn Budget.check_shape(self, shape: Shape) fails Problem {
 
 // Returns the shape with these sizes. One that's too large for a Shape is over any limit.
 pub fn Budget.to_shape(self, rows: Integer, columns: Integer) -> Shape fails Problem {
-  claim succeeds == (0 <= rows.value() <= 1 << 56 and 0 <= columns.value() <= 1 << 56)
+  claim succeeds == (0 <= rows.value() <= Size.largest() and 0 <= columns.value() <= Size.largest())
   claim if succeeds {
     result.rows == rows.value() and result.columns == columns.value()
   }
 
   if rows.to_int() is some(height)
       and columns.to_int() is some(width)
-      and 0 <= height <= 1 << 56
-      and 0 <= width <= 1 << 56 {
+      and 0 <= height <= Size.largest()
+      and 0 <= width <= Size.largest() {
     return Shape { rows: height, columns: width }
   }
 

@@ -1,4 +1,4 @@
-// Why a literal was refused, and where.
+// Why a text was refused, and where.
 
 part underline
 

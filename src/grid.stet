@@ -13,7 +13,7 @@ pub spec data Grid { shape: Shape, rows: List<List<Ratio>> }
 // A part of the text, and what it means.
 pub spec data Piece { span: Span, grid: Grid }
 
-// Why a literal has no meaning.
+// Why a text has no meaning.
 pub spec type Fault =
   | blocks_disagree(Direction, Block, Block)
   | operands_disagree(Block, Block)
@@ -44,7 +44,7 @@ pub spec fn fault_of(problem: Problem) -> Fault {
   }
 }
 
-// The refusals that a literal may get even though it has a meaning.
+// The refusals that a text may get even though it has a meaning.
 pub spec fn is_excused(problem: Problem) -> Bool {
   problem is :number_too_long(_) | :too_much_work(_) | :nested_too_deeply(_)
     or (problem is :fractional_exponent | :no_such_position(_, _) | :bad_argument(_)
@@ -310,7 +310,7 @@ pub spec fn shape_within(rows: Int, columns: Int, max_elements: Size) -> Shape f
 }
 
 pub spec fn size_of(count: Int) -> Size fails Fault {
-  if 0 <= count <= 1 << 56 { count } else { fail :too_large }
+  if 0 <= count <= Size.largest() { count } else { fail :too_large }
 }
 
 pub proof fn first_misfit_decides(direction: Direction, pieces: [Piece], count: Int) {

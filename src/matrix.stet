@@ -1,4 +1,5 @@
-// Rectangles of numbers, and the two ways to join them.
+// Rectangles of numbers, the two ways to join them, and `Matrix.literal`, which writes one as text.
+// Each number of a literal is written by src/numerals.stet.
 
 part proofs/matrix
 
@@ -165,7 +166,7 @@ pub spec fn fits(first: Shape, second: Shape, direction: Direction) -> Bool {
 // Adds `block` to `whole`, in time that depends only on the size of `block`.
 pub fn join(edit whole: Matrix, take block: Matrix, direction: Direction) {
   proved require fits(whole.shape(), block.shape(), direction)
-  proved require whole.width + block.width <= 1 << 56
+  proved require whole.width + block.width <= Size.largest()
 
   spec first = old whole
   spec second = old block

@@ -1,4 +1,4 @@
-// What a literal means, for the claims of `parse` and the evaluator. None of it runs.
+// What a text means, for the claims of `parse` and the evaluator. None of it runs.
 
 import ./budget { is_within }
 import ./decimals { decimal_value }
@@ -36,7 +36,7 @@ pub spec fn Outcome.allows(self, problem: Problem) -> Bool {
   self == :fault(fault_of(problem)) or is_excused(problem)
 }
 
-pub spec fn literal_meaning(text: Str, tokens: [Token], scope: Scope) -> Grid fails Fault {
+pub spec fn text_meaning(text: Str, tokens: [Token], scope: Scope) -> Grid fails Fault {
   meaning(tree_of(text, tokens) else fail :malformed, scope).grid
 }
 

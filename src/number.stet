@@ -8,8 +8,7 @@
 import big { Integer, Nat }
 import ./ratio {
   Ratio, already_reduced, dividing_by_gcd_reduces, equal_fractions, gcd, is_reduced,
-  negating_first_changes_nothing, reduced, reducing_first_changes_nothing, reducing_keeps_sign,
-  whole,
+  negating_first_changes_nothing, reduced, reducing_first_changes_nothing, whole,
 }
 
 // A fraction in its lowest terms, with the sign on the numerator, so `==` compares values.

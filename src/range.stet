@@ -3,8 +3,7 @@
 import big { Integer }
 import ./number { Number, lowest_terms }
 import ./ratio {
-  equal_fractions, reducing_first_changes_nothing, reducing_keeps_floor, reducing_keeps_sign,
-  step_count, whole,
+  equal_fractions, reducing_first_changes_nothing, reducing_keeps_floor, step_count, whole,
 }
 
 // The numbers start, start + step, start + 2*step and so on, for as long as they don't pass stop.

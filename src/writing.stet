@@ -1,4 +1,5 @@
-// How a matrix and its numbers have to be written, for claims to compare literals with.
+// How a matrix and its numbers have to be written, for claims to compare literals with. None of
+// it runs: the code that writes them is `Matrix.literal` in src/matrix.stet, and src/numerals.stet.
 
 import big { power }
 import ./decimals { decimal_value }

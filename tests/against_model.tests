@@ -196,7 +196,7 @@ fn argument(depth: Int) -> Text {
   }
 }
 
-test "generated literals agree with the model, whole or damaged" (is_tight: Bool) {
+test "generated texts agree with the model, whole or damaged" (is_tight: Bool) {
   var texts = List<Text>()
   for _ in 0..20 {
     text = if Sim.below(4) == 0 { expression(2) } else { brackets(2) }

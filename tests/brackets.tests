@@ -1,5 +1,5 @@
 import matrixlit { Limits, parse }
-import ./helpers { part, refusal_of, value_of }
+import ./helpers { text_at, refusal_of, value_of }
 
 expect value_of("[1 -2; 3 4]") == "2x2 [[1, -2], [3, 4]]"
 expect value_of("[0.5 +1e2 --3 -+(4)]") == "1x4 [[1/2, 100, 3, -4]]"
@@ -32,7 +32,7 @@ test "the blocks of one row needn't line up with those of the next" {
 fn disagreement(text: Str) -> Text {
   _ = parse(text) catch error {
     :blocks_disagree(direction, first, second) = error.problem else return "{error}"
-    return "<{part(text, second.span)}> {second.shape} {direction.name} <{part(text, first.span)}> {first.shape}"
+    return "<{text_at(text, second.span)}> {second.shape} {direction.name} <{text_at(text, first.span)}> {first.shape}"
   }
 
   "accepted"

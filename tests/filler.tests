@@ -1,6 +1,6 @@
 import matrixlit { Limits, Matrix, ParseError, parse }
 import tasks
-import ./helpers { named_refusal, named_value, part, refusal_of, sample_names, value_of }
+import ./helpers { named_refusal, named_value, text_at, refusal_of, sample_names, value_of }
 
 test "filler joins and calculates as any block does" {
   expect named_value("[A p; zeros(1,3) 1]") == "3x4 [[1, 2, 3, 2], [4, 5, 6, 1], [0, 0, 0, 1]]"
@@ -19,7 +19,9 @@ test "filler that doesn't fit is shown, even if it's empty" {
   expect parse(text, sample_names) fails ParseError {
     problem: :blocks_disagree(:below, first, second),
     ..,
-  } and "{part(text, first.span)} {first.shape}, {part(text, second.span)} {second.shape}" == blocks
+  }
+    and "{text_at(text, first.span)} {first.shape}, {text_at(text, second.span)} {second.shape}"
+      == blocks
 }
 
 expect named_value("[zeros(0,3); A]") == named_value("A")

@@ -1,6 +1,6 @@
 import matrixlit { Block, Limits, Matrix, Number, ParseError, parse }
 import sim
-import ./helpers { part }
+import ./helpers { text_at }
 
 type Side = Int where 1 <= it <= 6
 
@@ -75,7 +75,7 @@ test "rows are accepted just when they're all as long" (widths: List<Side>) {
   matrix = parse(text) catch error {
     index = odd_one else panic("equal rows were refused")
     expect error.problem is :blocks_disagree(:below, _, _)
-    expect error.spans().map(span => "{part(text, span)}") == rows[index - 1..index + 1]
+    expect error.spans().map(span => "{text_at(text, span)}") == rows[index - 1..index + 1]
     return
   }
 
@@ -167,5 +167,5 @@ fn check_outcome(text: Str, names: Map<Text, Matrix>) {
 
 // Whether a block's text, read by itself, has the shape that was reported for it.
 fn has_its_shape(block: Block, text: Str, names: Map<Text, Matrix>) -> Bool {
-  parse("[{part(text, block.span)}]", names).shape() == block.shape
+  parse("[{text_at(text, block.span)}]", names).shape() == block.shape
 }

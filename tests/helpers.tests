@@ -1,6 +1,6 @@
 import matrixlit { Limits, Matrix, Span, parse }
 
-// Returns a literal's shape and rows, as in "1x2 [[1, -2]]".
+// Returns the shape and rows of a text's matrix, as in "1x2 [[1, -2]]".
 pub fn value_of(text: Str, limits: Limits = Limits {}, names: Map<Text, Matrix> = Map()) -> Text {
   matrix = parse(text, names, limits)
   "{matrix.shape()} {matrix.rows}"
@@ -9,7 +9,7 @@ pub fn value_of(text: Str, limits: Limits = Limits {}, names: Map<Text, Matrix> 
 // Returns the text that a refusal points to, and its reason.
 pub fn refusal_of(text: Str, limits: Limits = Limits {}, names: Map<Text, Matrix> = Map()) -> Text {
   value = value_of(text, limits, names) catch error {
-    return "<{part(text, error.span)}> {error.problem}"
+    return "<{text_at(text, error.span)}> {error.problem}"
   }
 
   "accepted as {value}"
@@ -29,4 +29,4 @@ pub fn named_refusal(text: Str, limits: Limits = Limits {}) -> Text {
   refusal_of(text, limits, sample_names)
 }
 
-pub fn part(text: Str, span: Span) -> Str { text[span.start..span.end] }
+pub fn text_at(text: Str, span: Span) -> Str { text[span.start..span.end] }

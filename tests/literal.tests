@@ -42,8 +42,10 @@ test "equal matrices have the same literal, however they were typed" {
 }
 
 // This is made with no limits, so it's a constant, whose text `--thorough` doesn't damage.
-const wide: Matrix =
-  parse("ones(0,1000000000)", limits: Limits { max_elements: 1 << 56, max_work: 1 << 56 })
+const wide: Matrix = parse("ones(0,1000000000)", limits: Limits {
+  max_elements: Size.largest(),
+  max_work: Size.largest(),
+})
 
 // The sizes of filler are written as other numbers are.
 expect wide.literal() == "zeros(0,1e9)"

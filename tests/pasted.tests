@@ -1,13 +1,13 @@
 // Text that's pasted from other programs, and could be taken for another matrix.
 
 import matrixlit { Matrix, parse }
-import ./helpers { part }
+import ./helpers { text_at }
 
 const names: Map<Text, Matrix> = Map.of_pairs([("A", parse("[1 2; 3 4]"))])
 
 // Returns the matrix's literal, or the text that a refusal points to and its message.
 fn outcome(text: Str) -> Text {
-  parse(text, names).literal() catch error { "<{part(text, error.span)}> {error}" }
+  parse(text, names).literal() catch error { "<{text_at(text, error.span)}> {error}" }
 }
 
 const need_brackets = "rows need brackets around them"

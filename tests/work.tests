@@ -6,7 +6,7 @@ expect refusal_of("1:11", Limits { max_work: 10 })
   == "<1:11> this takes too much work (max_work is 10)"
 
 // 1e19 has 64 bits and counts as 1, while 1e20 counts as 2.
-test "a literal is accepted with just the work that it takes, and refused with less" {
+test "a text is accepted with just the work that it takes, and refused with less" {
   (text, work) = each(
     ("1e19", 1),
     ("1e20", 2),
@@ -97,7 +97,7 @@ test "the default limits leave room to work on the largest matrix" {
   expect parse("[-(1:1e5)/3 + 1]'").shape() == Shape { rows: 100_000, columns: 1 }
 }
 
-const no_limit: Size = 1 << 56
+const no_limit: Size = Size.largest()
 
 // Names a matrix E that has no rows, and 2^doublings columns.
 fn wide_and_empty(doublings: Int) -> Map<Text, Matrix> {

@@ -116,12 +116,6 @@ pub proof fn negating_first_changes_nothing(top: Int, bottom: Int) {
   )
 }
 
-pub proof fn reducing_keeps_sign(top: Int, bottom: Int) {
-  require bottom > 0
-  claim (reduced(top, bottom).top == 0) == (top == 0)
-    and (reduced(top, bottom).top > 0) == (top > 0)
-}
-
 // Taking in one more of the exponent's bits squares the power, and multiplies it if that bit is
 // set.
 pub proof fn next_bit_of_power(base: Ratio, exponent: Int, bit: Int) {
