@@ -163,4 +163,4 @@ These are only tested:
 - That `parse` reads a whole literal back as its matrix. The proofs read each of its numbers by itself.
 - `to_int`, `to_float`, `elements` and how a number prints.
 
-The tests compare `parse` with a plain model of the notation (tests/model.tests), which shares no code with the package but `big`. They try every operator on every pair of small shapes, every spacing around a sign, many ways to end one line and start the next, many pairs of indexes on every shape up to 3x3, and generated texts, whole and damaged. The model has no limit on work or nesting, so those are tested at their exact bounds, and with the other limits lifted. Literals are compared with a model of their own (tests/literal_model.tests), and each is parsed again. There's been no comparison with MATLAB or Octave.
+The tests compare `parse` with a plain model of the notation (tests/models/reader.tests), which shares no code with the package but `big`. They try every operator on every pair of small shapes, every spacing around a sign, many ways to end one line and start the next, many pairs of indexes on every shape up to 3x3, and generated texts, whole and damaged. The model has no limit on work or nesting, so those are tested at their exact bounds, and with the other limits lifted. Literals are compared with a model of their own (tests/models/writer.tests), and each is parsed again. There's been no comparison with MATLAB or Octave.

@@ -2,9 +2,9 @@
 
 import matrixlit { Block, Limits, Matrix, Problem, Span, parse }
 import sim
-import ./fraction { whole }
-import ./model { model_outcome }
-import ./model_values { Grid, Rules }
+import ./models/fraction { whole }
+import ./models/reader { model_outcome }
+import ./models/values { Grid, Rules }
 
 const roomy = Rules { max_elements: 40, max_bits: 200 }
 const tight = Rules { max_elements: 4, max_bits: 6 }

@@ -2,7 +2,7 @@
 
 import big { Integer, Nat }
 import matrixlit { Number }
-import ./fraction { fraction }
+import ./models/fraction { fraction }
 
 type Limbs = List<u64> where it.size <= 12
 

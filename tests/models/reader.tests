@@ -3,7 +3,7 @@
 
 import big { Integer }
 import ./fraction { Fraction, fraction, whole }
-import ./model_values { Grid, Piece, Refusal, Rules, are_sizes, refuse, single }
+import ./values { Grid, Piece, Refusal, Rules, are_sizes, refuse, single }
 
 // Returns the shape and rows that `text` stands for, or why it's refused.
 pub fn model_outcome(text: Str, names: Map<Text, Grid>, rules: Rules) -> Text {
