@@ -1,8 +1,6 @@
-type Nonzero = i16 where it != 0
+import /tests/helpers { ratio }
 
-fn ratio(top: Int, bottom: Int) -> Number {
-  Number.fraction(Integer.from_int(top), Integer.from_int(bottom)) else panic("a zero denominator")
-}
+type Nonzero = i16 where it != 0
 
 expect ratio(1, 10).add(ratio(2, 10)) == ratio(3, 10)
 expect ratio(1, 2).sub(ratio(1, 3)) == ratio(1, 6)

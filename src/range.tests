@@ -1,8 +1,6 @@
-type Denominator = Int where 1 <= it <= 4
+import /tests/helpers { ratio }
 
-fn ratio(top: Int, bottom: Int) -> Number {
-  Number.fraction(Integer.from_int(top), Integer.from_int(bottom)) else panic("a zero denominator")
-}
+type Denominator = Int where 1 <= it <= 4
 
 test "a range is counted even if it's far too long to expand" {
   stop = Number.from_integer(Integer.from_int(10).pow(30))

@@ -1,7 +1,7 @@
 // Compares `parse` with the plain model: the same elements, or the same reason and the same blocks.
 
 import matrixlit { Block, Limits, Matrix, Problem, Span, parse }
-import sim
+import sim { one_of }
 import ./models/fraction { whole }
 import ./models/reader { model_outcome }
 import ./models/values { Grid, Rules }
@@ -171,27 +171,27 @@ test "so do any three fragments in and around a name's arguments" {
 test "generated calls agree with the model, whole or damaged" (is_tight: Bool) {
   var texts = List<Text>()
   for _ in 0..10 {
-    text = "[{call(2)}{pick(["", " {call(1)}", "; {call(1)}", "{pick(operators)}{call(1)}"])}]"
+    text = "[{call(2)}{one_of(["", " {call(1)}", "; {call(1)}", "{one_of(operators)}{call(1)}"])}]"
     at = Sim.below(text.size)
-    texts.extend([text, "{text[..at]}{pick(call_fragments)}{text[at + Sim.below(2)..]}"])
+    texts.extend([text, "{text[..at]}{one_of(call_fragments)}{text[at + Sim.below(2)..]}"])
   }
 
-  other = (pick(["M", "M", "end", "ones", "size"]), Sim.below(4), Sim.below(4))
+  other = (one_of(["M", "M", "end", "ones", "size"]), Sim.below(4), Sim.below(4))
   compare(texts, if is_tight { tight } else { roomy }, [("M", 3, 2), other])
 }
 
 fn call(depth: Int) -> Text {
-  name = pick(["A", "A", "M", "M", "v_1", "zeros", "ones", "eye", "size", "end"])
+  name = one_of(["A", "A", "M", "M", "v_1", "zeros", "ones", "eye", "size", "end"])
   count = if Sim.below(20) == 0 { 3 } else { 1 + Sim.below(2) }
   "{name}({List.filled_by(count, _ => "{space()}{argument(depth)}{space()}").join(",")})"
 }
 
 fn argument(depth: Int) -> Text {
   match if depth == 0 { 0 } else { Sim.below(10) } {
-    0..=4 => pick(["1", "2", "end", ":", "[2 1]", "[1; 1]", "1:end"])
-    5 => pick(arguments)
+    0..=4 => one_of(["1", "2", "end", ":", "[2 1]", "[1; 1]", "1:end"])
+    5 => one_of(arguments)
     6 => expression(depth - 1)
-    7 => "[{argument(depth - 1)}{pick([" ", ";"])}{argument(depth - 1)}]"
+    7 => "[{argument(depth - 1)}{one_of([" ", ";"])}{argument(depth - 1)}]"
     else => call(depth - 1)
   }
 }
@@ -201,7 +201,7 @@ test "generated texts agree with the model, whole or damaged" (is_tight: Bool) {
   for _ in 0..20 {
     text = if Sim.below(4) == 0 { expression(2) } else { brackets(2) }
     at = Sim.below(text.size)
-    texts.extend([text, "{text[..at]}{pick(fragments)}{text[at + Sim.below(2)..]}"])
+    texts.extend([text, "{text[..at]}{one_of(fragments)}{text[at + Sim.below(2)..]}"])
   }
 
   compare(texts, if is_tight { tight } else { roomy })
@@ -210,28 +210,26 @@ test "generated texts agree with the model, whole or damaged" (is_tight: Bool) {
 fn brackets(depth: Int) -> Text {
   width = 1 + Sim.below(3)
   rows = List.filled_by(1 + Sim.below(2), _ => {
-    List.filled_by(width, _ => expression(depth)).join(pick([" ", " ", ",", " , ", "...\r\n"]))
+    List.filled_by(width, _ => expression(depth)).join(one_of([" ", " ", ",", " , ", "...\r\n"]))
   })
 
-  "[{space()}{rows.join(pick([";", " ; ", "\n", "\r\n", ",;\n"]))}{space()}]"
+  "[{space()}{rows.join(one_of([";", " ; ", "\n", "\r\n", ",;\n"]))}{space()}]"
 }
 
 fn expression(depth: Int) -> Text {
   if depth == 0 {
-    return pick(["1", "2", "3", "7", "0.5", "2.", "15e-1", "1E+1"])
+    return one_of(["1", "2", "3", "7", "0.5", "2.", "15e-1", "1E+1"])
   }
 
   match Sim.below(12) {
     0 | 1 | 2 => expression(0)
-    3 => "{pick(["-", "+", "--"])}{space()}{expression(depth - 1)}"
-    4 => "({space()}{expression(depth - 1)}{pick(["", " ", "\n"])})"
-    5 => "{expression(depth - 1)}{space()}{pick(["'", ".'"])}"
+    3 => "{one_of(["-", "+", "--"])}{space()}{expression(depth - 1)}"
+    4 => "({space()}{expression(depth - 1)}{one_of(["", " ", "\n"])})"
+    5 => "{expression(depth - 1)}{space()}{one_of(["'", ".'"])}"
     6 => brackets(depth - 1)
-    7 => pick(operands)
-    else => "{expression(depth - 1)}{space()}{pick(operators)}{space()}{expression(depth - 1)}"
+    7 => one_of(operands)
+    else => "{expression(depth - 1)}{space()}{one_of(operators)}{space()}{expression(depth - 1)}"
   }
 }
 
-fn space() -> Text { pick(["", "", "", "", " ", " ", "\t", " ... \n"]) }
-
-fn pick(choices: List<Text>) -> Text { choices[Sim.below(choices.size)] }
+fn space() -> Text { one_of(["", "", "", "", " ", " ", "\t", " ... \n"]) }

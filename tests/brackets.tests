@@ -1,5 +1,5 @@
-import matrixlit { Limits, parse }
-import ./helpers { text_at, refusal_of, value_of }
+import matrixlit { Limits }
+import ./helpers { error_of, text_at, refusal_of, value_of }
 
 expect value_of("[1 -2; 3 4]") == "2x2 [[1, -2], [3, 4]]"
 expect value_of("[0.5 +1e2 --3 -+(4)]") == "1x4 [[1/2, 100, 3, -4]]"
@@ -30,12 +30,9 @@ test "the blocks of one row needn't line up with those of the next" {
 }
 
 fn disagreement(text: Str) -> Text {
-  _ = parse(text) catch error {
-    :blocks_disagree(direction, first, second) = error.problem else return "{error}"
-    return "<{text_at(text, second.span)}> {second.shape} {direction.name} <{text_at(text, first.span)}> {first.shape}"
-  }
-
-  "accepted"
+  error = error_of(text)
+  :blocks_disagree(direction, first, second) = error.problem else return "{error}"
+  "<{text_at(text, second.span)}> {second.shape} {direction.name} <{text_at(text, first.span)}> {first.shape}"
 }
 
 expect disagreement("[1 2; 3]") == "<3> 1x1 below <1 2> 1x2"
@@ -48,8 +45,7 @@ expect disagreement("[0 [1; 2 3] 4]") == "<2 3> 1x2 below <1> 1x1"
 expect disagreement("[1 2; 3; 4 5 6]") == "<3> 1x1 below <1 2> 1x2"
 
 test "a message says where both blocks are" {
-  message = value_of("[1 2{each("\n", "\r\n")}  3]") catch error { "{error}" }
-  expect message
+  expect error_of("[1 2{each("\n", "\r\n")}  3]").text()
     == "line 2, column 3: this 1x1 block can't go below "
       + "the 1x2 block at line 1, column 2: their widths differ"
 }

@@ -1,5 +1,5 @@
 import matrixlit { Block, Limits, Matrix, Number, ParseError, parse }
-import sim
+import sim { one_of }
 import ./helpers { text_at }
 
 type Side = Int where 1 <= it <= 6
@@ -32,18 +32,18 @@ fn cut_up(area: Area) -> Text {
     cut = 1 + Sim.below(area.height - 1)
     upper = spell(Area { ..area, height: cut })
     lower = spell(Area { ..area, top: area.top + cut, height: area.height - cut })
-    return "[{upper}{pick([";", " ; ", "\n", ";\r\n", ",;[];"])}{lower}]"
+    return "[{upper}{one_of([";", " ; ", "\n", ";\r\n", ",;[];"])}{lower}]"
   }
 
   if area.width > 1 {
     cut = 1 + Sim.below(area.width - 1)
     left = spell(Area { ..area, width: cut })
     right = spell(Area { ..area, left: area.left + cut, width: area.width - cut })
-    return "{left}{pick([" ", ",", " , ", "\t", "...\n", " [] "])}{right}"
+    return "{left}{one_of([" ", ",", " , ", "\t", "...\n", " [] "])}{right}"
   }
 
   value = if area.is_turned { element(area.left, area.top) } else { element(area.top, area.left) }
-  pick([
+  one_of([
     "{value}",
     "+{value}",
     "-[{-value}]",
@@ -56,8 +56,6 @@ fn cut_up(area: Area) -> Text {
     "{value}:-2:{value - 1}",
   ])
 }
-
-fn pick(choices: List<Text>) -> Text { choices[Sim.below(choices.size)] }
 
 test "a matrix comes back whole, however it's cut up and spelled" (height: Side, width: Side) {
   expected = List.filled_by(
@@ -105,7 +103,7 @@ test "nesting is refused just at the 65th opener, whatever is around it" (depth:
   }
 
   openers.push(before.size)
-  text = before + pick(["[]", "[;]", "[1]", "(1)", "[;1]", "[\n1]", "(\n1)"]) + after
+  text = before + one_of(["[]", "[;]", "[1]", "(1)", "[;1]", "[\n1]", "(\n1)"]) + after
   if depth <= 64 {
     expect parse(text) succeeds
   } else {

@@ -1,4 +1,7 @@
-import matrixlit { Limits, Matrix, Span, parse }
+// What the tests share.
+
+import big { Integer }
+import matrixlit { Limits, Matrix, Number, ParseError, Span, parse }
 
 // Returns the shape and rows of a text's matrix, as in "1x2 [[1, -2]]".
 pub fn value_of(text: Str, limits: Limits = Limits {}, names: Map<Text, Matrix> = Map()) -> Text {
@@ -6,13 +9,29 @@ pub fn value_of(text: Str, limits: Limits = Limits {}, names: Map<Text, Matrix> 
   "{matrix.shape()} {matrix.rows}"
 }
 
-// Returns the text that a refusal points to, and its reason.
-pub fn refusal_of(text: Str, limits: Limits = Limits {}, names: Map<Text, Matrix> = Map()) -> Text {
-  value = value_of(text, limits, names) catch error {
-    return "<{text_at(text, error.span)}> {error.problem}"
-  }
+pub data Accepted { value: Text }
 
-  "accepted as {value}"
+// Returns the error that refuses a text, and fails the test if there's none.
+pub fn error_of(
+  text: Str,
+  limits: Limits = Limits {},
+  names: Map<Text, Matrix> = Map(),
+) -> ParseError {
+  value = value_of(text, limits, names) catch error { return error }
+  fail Accepted { value }
+}
+
+// Returns the text that a refusal points to, and its reason, as in "<1/0> this divides by zero".
+// `with_place` puts the line and column before the reason, as a user sees it.
+pub fn refusal_of(
+  text: Str,
+  limits: Limits = Limits {},
+  names: Map<Text, Matrix> = Map(),
+  with_place: Bool = false,
+) -> Text {
+  error = error_of(text, limits, names)
+  message = if with_place { "{error}" } else { "{error.problem}" }
+  "<{text_at(text, error.span)}> {message}"
 }
 
 pub const sample_names: Map<Text, Matrix> = Map.of_pairs([
@@ -29,4 +48,10 @@ pub fn named_refusal(text: Str, limits: Limits = Limits {}) -> Text {
   refusal_of(text, limits, sample_names)
 }
 
+pub fn literal_of(text: Str) -> Text { parse(text, sample_names).literal() }
+
 pub fn text_at(text: Str, span: Span) -> Str { text[span.start..span.end] }
+
+pub fn ratio(top: Int, bottom: Int) -> Number {
+  Number.fraction(Integer.from_int(top), Integer.from_int(bottom)) else panic("a zero denominator")
+}

@@ -1,7 +1,5 @@
 import matrixlit { Limits, Matrix, ParseError, parse }
-import ./helpers { sample_names }
-
-fn literal_of(text: Str) -> Text { parse(text, sample_names).literal() }
+import ./helpers { literal_of, sample_names }
 
 expect literal_of("[1, -2; 3, 4]") == "[1 -2; 3 4]"
 expect literal_of("[1 - 2]") == "[-1]"

@@ -2,6 +2,7 @@
 
 import big { Integer, Nat }
 import matrixlit { Limits, Matrix, Number, parse }
+import ./helpers { ratio }
 import ./models/writer { model_literal }
 
 // A literal is read back within the tightest limits on elements and bits that its matrix fits.
@@ -18,15 +19,9 @@ fn check(matrix: Matrix) {
   expect parse(literal, limits: limits) == matrix
 }
 
-fn ratio(top: Integer, bottom: Integer) -> Number {
-  Number.fraction(top, bottom) else panic("a zero denominator")
-}
-
 test "every small fraction is written as the model writes it" {
-  bottom = Integer.from_int(each(1..=130))
-  for top in -20..=20 {
-    check(Matrix.from_number(ratio(Integer.from_int(top), bottom)))
-  }
+  bottom = each(1..=130)
+  for top in -20..=20 { check(Matrix.from_number(ratio(top, bottom))) }
 }
 
 test "so are the numbers at and around each power of ten" {
@@ -48,10 +43,10 @@ data Element { is_negative: Bool, top: Limbs, tens: Count, twos: Count, fives: C
 fn number_of(element: Element) -> Number {
   top = Integer.from_sign_and_magnitude(element.is_negative, Nat.from_limbs(element.top))
   bottom = Integer.from_int(2).pow(element.twos).mul(Integer.from_int(5).pow(element.fives))
-  ratio(
+  Number.fraction(
     top.mul(Integer.from_int(10).pow(element.tens)),
     bottom.mul_int(Int(element.other else 0) + 1),
-  )
+  ) else panic("no factor of the denominator is 0")
 }
 
 test "so is any matrix" (elements: [Element; 9], height: Side, width: Side) {

@@ -1,9 +1,6 @@
-import matrixlit { parse }
+import ./helpers { error_of }
 
-fn underlined(text: Str) -> Text {
-  _ = parse(text) catch error { return error.underline(text) }
-  "accepted"
-}
+fn underlined(text: Str) -> Text { error_of(text).underline(text) }
 
 expect underlined("[1 2 3; 4 - 5 6]") == """
   [1 2 3; 4 - 5 6]
