@@ -1,6 +1,4 @@
-fn matrix_of(rows: List<List<Int>>) -> Matrix {
-  Matrix.from_rows(rows.map(row => row.map(value => Number.from_int(value))))
-}
+import /tests/helpers { matrix_of }
 
 expect matrix_of([[1, 2], [3, 4], [5]]) fails RaggedRow { index: 2 }
 expect matrix_of([]) == Matrix.empty()

@@ -2,6 +2,7 @@
 
 import matrixlit { Block, Limits, Matrix, Problem, Span, parse }
 import sim { one_of }
+import ./helpers { sample_names, sample_rows }
 import ./models/fraction { whole }
 import ./models/reader { model_outcome }
 import ./models/values { Grid, Rules }
@@ -14,12 +15,11 @@ const elements: List<Int> = [2, 1, -3, 4, 5, 6, 7, 8, 99]
 
 // Each of `others` is a name, and the height and width of its matrix.
 fn compare(texts: [Text], rules: Rules, others: List<(Text, Int, Int)> = []) {
-  var names: Map<Text, Matrix> =
-    Map.of_pairs([("A", parse("[1 2; 3 4]")), ("v_1", parse("[5 -6 0]"))])
-  var grids: Map<Text, Grid> = Map.of_pairs([
-    ("A", Grid { height: 2, width: 2, cells: [1, 2, 3, 4].map(cell => whole(cell)) }),
-    ("v_1", Grid { height: 1, width: 3, cells: [5, -6, 0].map(cell => whole(cell)) }),
-  ])
+  var names = sample_names
+  var grids = Map.of(sample_rows, ((name, rows)) => {
+    cells = rows.flat_map(row => row.map(cell => whole(cell)))
+    (name, Grid { height: rows.size, width: rows[0].size, cells })
+  })
 
   for (name, height, width) in others {
     cells = elements[..height * width]
@@ -86,7 +86,7 @@ const operators: List<Text> = ["+", "-", "*", "/", "^", ".*", "./", ".^", ":"]
 
 // One of every shape up to 2x2, and some longer ones.
 const operands: List<Text> = [
-  "0", "3", "(-2)", "0.5", "[]", "(1:0)", "(1:0)'", "[2 -3]", "[2; -3]", "[0 1/2]", "A", "A'",
+  "0", "3", "(-2)", "0.5", "[]", "(1:0)", "(1:0)'", "[2 -3]", "[2; -3]", "[0 1/2]", "S", "S'",
   "v_1", "v_1'", "[v_1; 1:3]", "[v_1; 1:3]'", "([1; 2]*(1:0))", "([1; 2]*(1:0))'",
 ]
 
@@ -134,7 +134,7 @@ test "so do filler and size, whether or not the caller has those names" {
 }
 
 const fragments: List<Text> = [
-  "1", "0", "2.", ".5", "e", "A", "[1;2]", "[]", " ", "\t", "+", "-", "*", "/", "^", ".", "'", ":",
+  "1", "0", "2.", ".5", "e", "S", "[1;2]", "[]", " ", "\t", "+", "-", "*", "/", "^", ".", "'", ":",
   ",", ";", "\n", "\r\n", "...\n", "...", "[", "]", "(", ")",
 ]
 
@@ -150,22 +150,22 @@ const line_endings: List<Text> = [
 ]
 
 test "lines agree with the model, whatever ends one and starts the next, in any enclosure" {
-  around = each("~", "[~]", "(~)", "A(~)", "[(~)]", "([~])", "[1]*~", "(1):~", "\n~\n")
+  around = each("~", "[~]", "(~)", "S(~)", "[(~)]", "([~])", "[1]*~", "(1):~", "\n~\n")
   ending = each(line_endings)
-  aboves = ["", "3", "3.", "A", "A'", "[3]", "(3)", "A(3)", "3*", "3-", "3:", "3^", "3,", "3;"]
+  aboves = ["", "3", "3.", "S", "S'", "[3]", "(3)", "S(3)", "3*", "3-", "3:", "3^", "3,", "3;"]
   belows = ["", "2", "-2", "+2", "- 2", "--2", "-", "*2", ":2", "'", "(1)", "-[2]", "2-1"]
   texts = aboves.flat_map(above => belows.map(below => "{above}{ending}{below}"))
   compare(texts.map(text => around.replace("~", text)), roomy)
 }
 
 const call_fragments: List<Text> = [
-  "1", "end", "A", "eye", "(1)", " ", "-", "'", ":", ",", ";", "\n", "...\n", "[", "]", "(", ")",
+  "1", "end", "S", "eye", "(1)", " ", "-", "'", ":", ",", ";", "\n", "...\n", "[", "]", "(", ")",
 ]
 
 test "so do any three fragments in and around a name's arguments" {
   first = each(call_fragments)
   runs = call_fragments.flat_map(second => call_fragments.map(third => "{first}{second}{third}"))
-  compare(runs.flat_map(run => ["A{run}", "[A{run}]", "[A({run})]"]), roomy)
+  compare(runs.flat_map(run => ["S{run}", "[S{run}]", "[S({run})]"]), roomy)
 }
 
 test "generated calls agree with the model, whole or damaged" (is_tight: Bool) {
@@ -181,7 +181,7 @@ test "generated calls agree with the model, whole or damaged" (is_tight: Bool) {
 }
 
 fn call(depth: Int) -> Text {
-  name = one_of(["A", "A", "M", "M", "v_1", "zeros", "ones", "eye", "size", "end"])
+  name = one_of(["S", "S", "M", "M", "v_1", "zeros", "ones", "eye", "size", "end"])
   count = if Sim.below(20) == 0 { 3 } else { 1 + Sim.below(2) }
   "{name}({List.filled_by(count, _ => "{space()}{argument(depth)}{space()}").join(",")})"
 }

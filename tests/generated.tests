@@ -1,6 +1,6 @@
 import matrixlit { Block, Limits, Matrix, Number, ParseError, parse }
 import sim { one_of }
-import ./helpers { text_at }
+import ./helpers { sample_names, text_at }
 
 type Side = Int where 1 <= it <= 6
 
@@ -132,15 +132,14 @@ test "a continuation reads as a space does, whatever it touches" {
 }
 
 const fragments: List<Text> = [
-  "1", " 2", " -3", "0", ".5", "1e30", "A", " [1;2]", " [1 2]", " []", " 1:0", " ", "+", "-", "*",
+  "1", " 2", " -3", "0", ".5", "1e30", "S", " [1;2]", " [1 2]", " []", " 1:0", " ", "+", "-", "*",
   "/", "^", ".*", "./", ".^", "'", ":", ",", ";", "\n", "...\n", "[", "]", "(", ")", "é",
 ]
 
 test "any three fragments give a rectangle, or a refusal that points into the text" {
-  names: Map<Text, Matrix> = Map.of_pairs([("A", parse("[1 2; 3 4]"))])
   first = each(fragments)
   for second in fragments {
-    for third in fragments { check_outcome("[{first}{second}{third}]", names) }
+    for third in fragments { check_outcome("[{first}{second}{third}]", sample_names) }
   }
 }
 

@@ -34,11 +34,20 @@ pub fn refusal_of(
   "<{text_at(text, error.span)}> {message}"
 }
 
-pub const sample_names: Map<Text, Matrix> = Map.of_pairs([
-  ("A", parse("[1 2 3; 4 5 6]")),
-  ("v", parse("[10 20 30 40]")),
-  ("p", parse("[2; 1]")),
-])
+// The matrices that the tests share. They're plain numbers, so that the model needn't get them from
+// the package.
+pub const sample_rows: List<(Text, List<List<Int>>)> = [
+  ("A", [[1, 2, 3], [4, 5, 6]]),
+  ("S", [[1, 2], [3, 4]]),
+  ("v", [[10, 20, 30, 40]]),
+  ("v_1", [[5, -6, 0]]),
+  ("u", [[5, 6]]),
+  ("p", [[2], [1]]),
+  ("n_1", [[3]]),
+]
+
+pub const sample_names: Map<Text, Matrix> =
+  Map.of(sample_rows, ((name, rows)) => (name, matrix_of(rows)))
 
 pub fn named_value(text: Str, limits: Limits = Limits {}) -> Text {
   value_of(text, limits, sample_names)
@@ -54,4 +63,8 @@ pub fn text_at(text: Str, span: Span) -> Str { text[span.start..span.end] }
 
 pub fn ratio(top: Int, bottom: Int) -> Number {
   Number.fraction(Integer.from_int(top), Integer.from_int(bottom)) else panic("a zero denominator")
+}
+
+pub fn matrix_of(rows: List<List<Int>>) -> Matrix {
+  Matrix.from_rows(rows.map(row => row.map(value => Number.from_int(value))))
 }

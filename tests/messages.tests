@@ -1,7 +1,7 @@
 // How messages show long numbers and names.
 
-import matrixlit { Matrix, ParseError, Problem, parse }
-import ./helpers { error_of }
+import matrixlit { ParseError, Problem, parse }
+import ./helpers { error_of, sample_names }
 
 test "a number of 64 digits or more is cut short" {
   first_60 = "1{"0".repeat(59)}"
@@ -31,18 +31,17 @@ fn refusals(length: Int) -> List<(Text, Text, Text)> {
     ("zeros(~,2)", digits, "a ~x2 {too_large}"),
     ("ones(2,~)", digits, "a 2x~ {too_large}"),
     ("eye(~)", digits, "a ~x~ {too_large}"),
-    ("A(~)", digits, no_position),
-    ("A(~)", "-{digits[1..]}", no_position),
-    ("A(~)", "-1/{digits[3..]}", no_position),
+    ("n_1(~)", digits, no_position),
+    ("n_1(~)", "-{digits[1..]}", no_position),
+    ("n_1(~)", "-1/{digits[3..]}", no_position),
   ]
 }
 
 test "every message shows a number or a name whole, or as its first 60 characters" {
-  names: Map<Text, Matrix> = Map.of_pairs([("A", parse("1"))])
   length = each(20, 59, 60, 61, 62, 63, 64, 65, 100, 1200)
   for (text, word, wording) in refusals(length) {
     shown: Text = if length < 64 { word } else { "{word[..60]}..." }
-    expect parse(text.replace("~", word), names) fails ParseError { problem, .. }
+    expect parse(text.replace("~", word), sample_names) fails ParseError { problem, .. }
       and "{problem}" == wording.replace("~", shown)
       and words_held(problem).has(word)
   }

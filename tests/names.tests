@@ -1,31 +1,23 @@
-import matrixlit { Block, Limits, Matrix, Number, ParseError, Shape, Span, parse }
-import ./helpers { refusal_of, value_of }
+import matrixlit { Block, Limits, Matrix, ParseError, Shape, Span, parse }
+import ./helpers { refusal_of, sample_names, value_of }
 
-fn names() -> Map<Text, Matrix> {
-  Map.of_pairs([
-    ("A", parse("[1 2; 3 4]")),
-    ("v", parse("[5 6]")),
-    ("n_1", Matrix.from_number(Number.from_int(3))),
-  ])
-}
-
-expect parse("[A v'; 1:n_1]", names()) == parse("[1 2 5; 3 4 6; 1 2 3]")
-expect parse("[A' -A']", names()) == parse("[1 3 -1 -3; 2 4 -2 -4]")
-expect parse("[A' - A]", names()) == parse("[0 1; -1 0]")
-expect parse("[v*v' v (1)]", names()) == parse("[61 5 6 1]")
+expect parse("[S u'; 1:n_1]", sample_names) == parse("[1 2 5; 3 4 6; 1 2 3]")
+expect parse("[S' -S']", sample_names) == parse("[1 3 -1 -3; 2 4 -2 -4]")
+expect parse("[S' - S]", sample_names) == parse("[0 1; -1 0]")
+expect parse("[u*u' u (1)]", sample_names) == parse("[61 5 6 1]")
 
 expect refusal_of("[1 width]") == "<width> there's no matrix named width"
-expect parse("a", names()) fails ParseError { problem: :unknown_name("a"), .. }
+expect parse("a", sample_names) fails ParseError { problem: :unknown_name("a"), .. }
 
 test "what looks like an implied product isn't taken for two elements" {
-  expect parse(each("[v(1)(2)]", "[2v]", "[v'v]"), names()) fails ParseError {
+  expect parse(each("[u(1)(2)]", "[2u]", "[u'u]"), sample_names) fails ParseError {
     problem: :expected(:separator),
     ..,
   }
 }
 
 test "a named block that doesn't fit is pointed to" {
-  expect parse("[A v]", names()) fails ParseError {
+  expect parse("[S u]", sample_names) fails ParseError {
     problem: :blocks_disagree(
       :beside,
       Block { span: Span { start: 1, end: 2, .. }, shape: Shape { rows: 2, columns: 2 } },
@@ -36,7 +28,7 @@ test "a named block that doesn't fit is pointed to" {
 }
 
 test "a named matrix has to be within the size limit" {
-  expect parse("A", names(), Limits { max_elements: 3 }) fails ParseError {
+  expect parse("S", sample_names, Limits { max_elements: 3 }) fails ParseError {
     problem: :too_many_elements(_, 3),
     ..,
   }

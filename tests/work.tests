@@ -31,20 +31,20 @@ test "a text is accepted with just the work that it takes, and refused with less
     ("0:1e20:2e20", 5 + 3 * 2),
     ("1e20:1e20", 4 + 2),
     // A part counts its indexes, its rows and its numbers, and not the rest of the matrix.
-    ("A(1)", 1 + 1 + 1),
-    ("A(:, [3 3])", 2 + 2 + 2 * 1 + 2 * 2),
-    ("A(:, [])", 2),
-    ("A(end, 1)", 2 + 1 + 1 + 1),
+    ("C(1)", 1 + 1 + 1),
+    ("C(:, [3 3])", 2 + 2 + 2 * 1 + 2 * 2),
+    ("C(:, [])", 2),
+    ("C(end, 1)", 2 + 1 + 1 + 1),
     // So does filler, after its sizes.
     ("eye(2, 3)", 2 + 2 + 6),
     ("ones(5, 0)", 2 + 5),
     ("ones(0, 5)", 2 + 5),
     ("size(7)", 1 + 1 + 2),
     ("size(7, 1)", 2 + 1 + 1),
-    ("A([], :)", 3),
+    ("C([], :)", 3),
   )
 
-  names: Map<Text, Matrix> = Map.of_pairs([("A", parse("[1 2 3; 4 5 1e20]"))])
+  names: Map<Text, Matrix> = Map.of_pairs([("C", parse("[1 2 3; 4 5 1e20]"))])
   expect parse(text, names, Limits { max_work: work }) succeeds
   expect parse(text, names, Limits { max_work: work - 1 }) fails ParseError {
     problem: :too_much_work(_),
@@ -69,21 +69,21 @@ test "a typed number that's over both limits is refused for the tighter" {
 expect Limits {} == Limits { max_elements: 100_000, max_number_bits: 4_096, max_work: 1_000_000 }
 
 test "steps that are each within the size limit can't add up without bound" {
-  names: Map<Text, Matrix> = Map.of_pairs([("A", parse("1:100"))])
+  names: Map<Text, Matrix> = Map.of_pairs([("R", parse("1:100"))])
   text = each(
     "[{"1:100 ".repeat(11)}]",
-    "[{"A ".repeat(11)}]",
+    "[{"R ".repeat(11)}]",
     "[{"1e999 ".repeat(20)}]",
-    "A{"'".repeat(10)}",
-    "A{"+1".repeat(10)}",
-    "{"-(".repeat(10)}A{")".repeat(10)}",
-    "A'*A",
-    "A+1e999",
+    "R{"'".repeat(10)}",
+    "R{"+1".repeat(10)}",
+    "{"-(".repeat(10)}R{")".repeat(10)}",
+    "R'*R",
+    "R+1e999",
     "1e999:1e999+99",
     "1^1e999",
     // These have rows to make or zeros to fill in, but nothing to calculate.
-    "A'*(1:0){"+1".repeat(10)}",
-    "A'*(1:0)*((1:0)'*A)",
+    "R'*(1:0){"+1".repeat(10)}",
+    "R'*(1:0)*((1:0)'*R)",
   )
 
   _ = parse(text, names)
