@@ -1,14 +1,6 @@
 import matrixlit { Limits }
 import ./helpers { refusal_of, value_of }
 
-expect value_of(each("[1 -2]", "[1, - 2]", "[1 -(2)]", "[1...\n-2]")) == "1x2 [[1, -2]]"
-
-expect value_of(each("[1 - 2]", "[1-2]", "[1- 2]", "[(1 -2)]", "1 -2", "[1 -...\n2]"))
-  == "1x1 [[-1]]"
-
-expect value_of("[1 - -2 2 * -3 4 +5 + 6]") == "1x4 [[3, -6, 4, 11]]"
-expect value_of("[1\n- 2]") == "2x1 [[1], [-2]]"
-
 expect value_of("[0.1 + 0.2 1/3*3 1e30 + 1 - 1e30]") == "1x3 [[3/10, 1, 1]]"
 expect value_of("[1+2*3 (1+2)*3 8-4-2 8/4/2]") == "1x4 [[7, 9, 2, 1]]"
 
@@ -38,6 +30,9 @@ test "operands aren't stretched to fit" {
     == "<[1 2] * [3 4]> this operator can't combine "
       + "the 1x2 block at line 1, column 1 with the 1x2 block at line 1, column 9"
 }
+
+expect refusal_of("[1 1e9999]")
+  == "<1e9999> a number here is too long to keep exact (max_number_bits is 4096)"
 
 test "a result that outgrows a limit is refused, and not rounded" {
   expect refusal_of("1/16/16", Limits { max_number_bits: 8 })

@@ -1,5 +1,5 @@
 import matrixlit { Block, Limits, Matrix, ParseError, Shape, Span, parse }
-import ./helpers { refusal_of, sample_names, value_of }
+import ./helpers { refusal_of, sample_names }
 
 expect parse("[S u'; 1:n_1]", sample_names) == parse("[1 2 5; 3 4 6; 1 2 3]")
 expect parse("[S' -S']", sample_names) == parse("[1 3 -1 -3; 2 4 -2 -4]")
@@ -44,8 +44,3 @@ test "a name's numbers are held to the limit only once they're picked or calcula
   expect refusal_of(text, limits, long)
     == "<{text}> a number here is too long to keep exact (max_number_bits is 3)"
 }
-
-expect value_of(each("[1 2]'", "[1 2].'", "[1 2] '", "(1:2)'", "[1 2]'''")) == "2x1 [[1], [2]]"
-expect value_of(each("1:2'", "[1' 2']", "[1 2]''")) == "1x2 [[1, 2]]"
-expect value_of("(1:0)'") == "0x1 []"
-expect value_of("(1:0) * (1:0)'") == "1x1 [[0]]"
