@@ -1,7 +1,10 @@
 # matrixlit
-A Stet package that parses matrices as people type them into calculators and forms, where `[1 -2]` has two elements and `[1 - 2]` has one. It joins nested blocks and ranges into one rectangle of exact fractions, or points to the two blocks whose sizes disagree. It also writes a matrix back as a literal, for the user to edit.
+This Stet package is for calculators and forms that let people type a matrix, such as `[1 -2; 3 4]`. Spaces separate the elements, so `[1 -2]` has two and `[1 - 2]` has one. The package works out any arithmetic, ranges and nested blocks in the text, and gives you one rectangle of exact fractions. If it can't, it gives you an error that points to the fault, such as the two blocks whose sizes disagree. It can also write a matrix back as one line for the user to edit, which is called the matrix's literal.
 
-Add it with `stet add PATH_TO_THIS_FOLDER local/matrixlit`.
+## Getting started
+Add the package to your project with `stet add PATH_TO_THIS_FOLDER local/matrixlit`.
+
+Pass the user's text to `parse`, along with any matrices that the text may refer to by name. It returns a `Matrix`, or fails with an error. Printing the error gives a message for the user, and `underline` shows the place in their text.
 
 ```stet
 import local/matrixlit { Matrix, parse }
@@ -10,17 +13,24 @@ fn main() {
   var names = Map<Text, Matrix>()
   names["A"] = parse("[1 -2; 3 4]")
 
-  for text in ["[A [5 6]'; 0:0.1:0.2]", "[A; 7 - 8]"] {
-    matrix = parse(text, names) catch error {
-      Console.print("{error}\n{error.underline(text)}")
-      continue
-    }
+  show("[A [5 6]'; 0:0.1:0.2]", names)
+  show("[A; 7 - 8]", names)
+}
 
-    Console.print("{matrix.shape()}: {matrix.rows}")
-    Console.print(matrix.literal())
+fn show(text: Str, names: Map<Text, Matrix>) {
+  matrix = parse(text, names) catch error {
+    Console.print("{error}")
+    Console.print(error.underline(text))
+    return
   }
+
+  Console.print("{matrix.shape()}: {matrix.rows}")
+  Console.print(matrix.literal())
 }
 ```
+
+The first text is accepted, so the program prints its shape, its rows and its literal. The second is refused, because `7 - 8` is one number and `A` has two columns.
+
 ```text
 3x3: [[1, -2, 5], [3, 4, 6], [0, 1/10, 1/5]]
 [1 -2 5; 3 4 6; 0 0.1 0.2]
@@ -29,10 +39,10 @@ line 1, column 5: this 1x1 block can't go below the 2x2 block at line 1, column 
  ~  ^^^^^
 ```
 
-demo/main.stet is a small calculator to start from. Build it with `stet build demo/main.stet -o tmp/demo`, and try `tmp/demo "v=1:3" "[v' v'*v]"`. Only a name can be given a value, so it refuses `A(1)=5`, and stops with exit code 1.
+There's a small calculator to start from in demo/main.stet. Build it with `stet build demo/main.stet -o tmp/demo`, and try `tmp/demo "v=1:3" "[v' v'*v]"`. A value that isn't given a name is kept as `ans`. Only a name can be given a value, so the demo refuses `A(1)=5`. At any refusal, it stops with exit code 1.
 
 ## The notation
-It's a subset of MATLAB's and Octave's. The text is one expression, so `1:5` and `2*[1 2]'` need no outer brackets.
+The notation is a subset of MATLAB's and Octave's. The text is one expression, so `1:5` and `2*[1 2]'` need no outer brackets.
 
 | Write | For |
 |-|-|
@@ -104,7 +114,7 @@ A few characters, such as `1:1e20` or `9^1e99`, can ask for more memory than the
 |-|-|-|
 | `max_elements` | 100,000 | The elements of the result, and of each range, part and block in it |
 | `max_number_bits` | 4,096 | Each numerator and denominator that's typed, worked out or picked for a part (1,233 digits) |
-| `max_work` | 1,000,000 | The rows and numbers that one call makes or copies, with long numbers counting for more. It allows one product of 78x78 matrices, but not of 79x79. Raise it along with `max_elements` |
+| `max_work` | 1,000,000 | The rows and numbers that one call makes or copies, with long numbers counting for more. It allows one product of 78x78 matrices, but not of 79x79. Raise it along with `max_elements`. The top of src/budget.stet lists what each step costs |
 
 A matrix that's only indexed isn't charged or held to the limits, so picking one element of a huge one is cheap. Brackets and parentheses nest at most 64 deep. With these defaults, the worst short inputs that we tried took about a second, or about 125 MB. The text's length isn't limited, and each byte of it can take about 200 bytes of memory.
 
@@ -127,40 +137,60 @@ A matrix that's only indexed isn't charged or held to the limits, so picking one
 `Limits` doesn't apply to writing, and a literal can be far longer than the text that made its matrix: `2^-4095` has 2,863 digits. Of the matrices that we tried within the default limits, the worst took about 2 seconds to write, or gave 61 MB of text.
 
 ## What's proved, and what's tested
-These are proved for every input:
-- Every matrix is a rectangle, and the one that `parse` returns has no more rows, columns or elements than `max_elements`, or than `max_work`.
-- Nothing in the text is skipped but spaces and continuations. Directly inside brackets, a sign that follows a value starts a new element just when it has a space before it and none after.
-- Outside all brackets and parentheses, a sign that starts a line below a complete value is always refused, unless the line above is continued with `...`.
-- A text that has a line of just `...` is always refused.
-- `parse` returns just the matrix that the text means, with nothing rounded. That covers precedence, decimals, names, transposes, powers and every operator on whole matrices.
-- The blocks that are joined are the ones that were typed, in their order, with nothing padded or dropped. If they don't fit, the error has the place and shape of the first that doesn't, and of the nearest before it that isn't 0x0.
-- A range has exactly the steps from its typed start that don't pass its typed end, and `parse` never expands one whose count is over `max_elements`.
-- A part has exactly the elements that its indexes name, in their order, and in the shape that's given above. A position that's fractional or outside the matrix is always refused, and the error has the first such position and the matrix's shape.
-- Filler and `size` give just the matrices that are described above. No part or filler is built unless its shape is within `max_elements`.
-- A valid expression that has a value within `max_elements` can be refused only for `max_number_bits`, `max_work` or nesting. That it's really over that limit is only tested.
-- `add`, `sub`, `mul`, `div` and `neg` are exact. Numbers are in lowest terms, so `==` compares their values (but see the gcd, below).
-- A matrix's literal is one line, laid out as above, with each element in its own row and column. Matrices that are `==` have the same literal.
-- Each number in a literal has exactly its element's value, in the form that's given above. It's a fraction only if no decimal has that value.
-- `parse` and `literal` always end, though the proof doesn't say how soon.
+A rule that's proved holds for every input, within the assumptions that are listed after the rules. A rule that's only tested has held for the inputs that the tests try.
 
-What a text means is written out, apart from the code, in `spaced` (src/spacing.stet), src/grammar.stet, src/meaning.stet, src/grid.stet and src/selection.stet, and how a literal is written in src/writing.stet. The proofs show that the code agrees with those, and can't show that they say what you expect.
+### Is my text read as I typed it?
+It's proved that nothing in the text is skipped but spaces and continuations. Directly inside brackets, a sign that follows a value starts a new element just when it has a space before it and none after.
 
-Fractions are reduced by the gcd of the `big` library, which is only tested. Its answer is checked on every call to divide both parts, so a wrong one can't change a number's value. But these rules hold only if it finds the greatest factor:
-- Numbers are in lowest terms. So equal values are `==`, and have the same literal, however they were typed.
-- A whole exponent, position or size, such as `4/2`, isn't refused as a fraction.
+It's also proved that two kinds of pasted text are always refused. One has a line of just `...`. The other has a sign that starts a line below a complete value, outside all brackets and parentheses, where the line above isn't continued with `...`.
+
+Finding where a number or a name ends, as in `1./A` and `1e-3`, is only tested, and all the proofs take that as given.
+
+### Is the matrix right?
+It's proved that every matrix is a rectangle, and that `parse` returns just the matrix that the text means, with nothing rounded. That covers precedence, decimals, names, transposes, powers and every operator on whole matrices, and also these rules:
+- The blocks that are joined are the ones that were typed, in their order, with nothing padded or dropped.
+- A range has exactly the steps from its typed start that don't pass its typed end.
+- A part has exactly the elements that its indexes name, in their order, and in the shape that's given above.
+- Filler and `size` give just the matrices that are described above.
+
+It's also proved that a `Number`'s `add`, `sub`, `mul`, `div` and `neg` are exact. Numbers are in lowest terms, so `==` compares their values, though that rests on the gcd (see below).
+
+The calls `to_int`, `to_float` and `elements` are only tested, and so is how a number prints.
+
+### Is a refusal right?
+It's proved that a valid expression that has a value within `max_elements` can be refused only for `max_number_bits`, `max_work` or nesting. These two errors are proved as well:
+- If blocks don't fit, the error has the place and shape of the first that doesn't, and of the nearest before it that isn't 0x0.
+- A position that's fractional or outside the matrix is always refused, and the error has the first such position and the matrix's shape.
+
+The proofs allow a refusal for bits, work or nesting for any text, even in place of one of those errors. It's only tested that such a text is really over that limit, and that no valid text is refused while it's being split into numbers, names and symbols.
+
+The rest of what an error says is only tested:
+- The tests check lines and columns, the messages, `spans()`, `underline` and an error's own `span`, such as which index or argument it points to.
+- They check which syntax error is reported, and that a division by zero, a fractional exponent and a step of 0 are told apart.
+- They check the name, count, shape and limit in an error about a name or a size, and what a bad argument should have been.
+
+### Can a text take too much memory or time?
+It's proved that the matrix that `parse` returns has no more rows, columns or elements than `max_elements`, or than `max_work`. No range is expanded, and no part or filler is built, unless it's within `max_elements`. Both `parse` and `literal` are proved to end, though the proof doesn't say how soon.
+
+These rules are only tested:
+- A text that's over the limit on bits, work or nesting is refused.
+- No number that's typed, worked out or picked is longer than `max_number_bits`. A longer one in your `names` gets through `A`, `-A`, `A'` and `[A A]`.
+- `max_work` limits how much memory a call takes.
+- A matrix isn't copied or charged for being indexed, and each step, such as a part or filler, costs exactly what's listed.
 
 It isn't proved that a call never panics. The package's own indexes are proved to be in bounds, but the check on the gcd, and a few other internal checks, would panic if they failed.
 
-These are only tested:
-- Where a number or a name ends, as in `1./A` and `1e-3`. The rules above take that as given. It's also only tested that no valid text is refused while it's being split into numbers, names and symbols.
-- When the limits on bits, work and nesting refuse a text. The proofs allow those refusals for any text, even in place of an error that's promised above.
-- That no number that's typed, worked out or picked is longer than `max_number_bits`. A longer one in your `names` gets through `A`, `-A`, `A'` and `[A A]`.
-- How much memory a call takes.
-- That a matrix isn't copied or charged for being indexed, and exactly what a part or filler costs.
-- Lines and columns, the messages, `spans()`, `underline` and an error's own `span`, such as which index or argument it points to.
-- Which syntax error is reported, and that a division by zero, a fractional exponent and a step of 0 are told apart.
-- The name, count, shape and limit in an error about a name or a size, and what a bad argument should have been.
-- That `parse` reads a whole literal back as its matrix. The proofs read each of its numbers by itself.
-- `to_int`, `to_float`, `elements` and how a number prints.
+### Is a literal right?
+It's proved that a matrix's literal is one line, laid out as above, with each element in its own row and column. Each number in it has exactly its element's value, in the form that's given above, and is a fraction only if no decimal has that value. Matrices that are `==` have the same literal.
 
+It's only tested that `parse` reads a whole literal back as its matrix. The proofs read each of its numbers by itself.
+
+### What the proofs assume
+What a text means is written out, apart from the code, in `spaced` and `starts_bare_row` (src/spacing.stet), src/grammar.stet, src/meaning.stet, src/grid.stet and src/selection.stet. How a literal is written is in src/writing.stet. The proofs show that the code agrees with those, and can't show that they say what you expect.
+
+Fractions are reduced by the gcd (greatest common divisor) of the `big` library, which is only tested. Its answer is checked on every call to divide both parts, so a wrong one can't change a number's value. But two rules hold only if it finds the greatest factor:
+- Numbers are in lowest terms. So equal values are `==`, and have the same literal, however they were typed.
+- A whole exponent, position or size, such as `4/2`, isn't refused as a fraction.
+
+### How it's tested
 The tests compare `parse` with a plain model of the notation (tests/models/reader.tests), which shares no code with the package but `big`. They try every operator on every pair of small shapes, every spacing around a sign, many ways to end one line and start the next, many pairs of indexes on every shape up to 3x3, and generated texts, whole and damaged. The model has no limit on work or nesting, so those are tested at their exact bounds, and with the other limits lifted. Literals are compared with a model of their own (tests/models/writer.tests), and each is parsed again. There's been no comparison with MATLAB or Octave.
