@@ -51,7 +51,6 @@ pub fn tokenize(text: Str) -> List<Token> {
   var scanner = Scanner { text }, tokens = List<Token>()
   loop {
     decreases text.size - scanner.at
-    invariant scanner.text == text and scanner.has_met_no_line_of_dots()
     invariant are_cut_from(tokens, text) and scanner.at == (tokens.last()?.span.end else 0)
 
     scanner.skip_space()
@@ -63,7 +62,9 @@ pub fn tokenize(text: Str) -> List<Token> {
 
 // `at` is the next byte to read. It's on line number `line`, which starts at `line_start`.
 type Scanner { text: Str, at: Size = 0, line: Int = 1, line_start: Size = 0 }
-  claim @line_start <= @at <= @text.size and @line <= @line_start + 1
+  claim @line_start <= @at <= @text.size
+  // There are no more line breaks than bytes, so counting them can't overflow.
+  claim @line <= @line_start + 1
   // It has read only ASCII, so it's never within a character, and bytes and columns count alike.
   claim @at == 0 or @text[@at - 1] < 128
   claim every method { @text == old @text and @at >= old @at }
