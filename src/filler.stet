@@ -6,7 +6,7 @@ import ./budget { Budget, is_within }
 import ./errors { Problem }
 import ./grid { fault_of, filled_with, grid_of, is_excused, natural, whole_row }
 import ./matrix { Matrix, Shape }
-import ./number { Number, is_library_gcd_right }
+import ./number { Number, is_library_gcd_right, minus_is_below_zero }
 import ./ratio { already_reduced, whole }
 
 // Each case has the name that it's typed with.
@@ -39,6 +39,8 @@ fn to_size(number: Number) -> Integer? {
     none => natural(number.exact()) is none or not is_library_gcd_right()
   }
 
+  // An importer's `stet prove` doesn't find this step by itself.
+  proof minus_is_below_zero(number.numerator)
   proof already_reduced(number.top(), number.bottom())
   if number.is_whole() and number.numerator.sign() >= 0 { number.numerator } else { none }
 }

@@ -43,6 +43,12 @@ pub proof fn equality_is_by_value(first: Number, second: Number) {
   first.denominator.equals_by_value(second.denominator)
 }
 
+pub proof fn minus_is_below_zero(integer: Integer) {
+  claim integer.negative == (integer.value() < 0)
+
+  integer.magnitude.equals_by_value(Nat.zero())
+}
+
 pub Number is Equal
 
 // Prints as "-3" or "1/3", which reads back as the same number.

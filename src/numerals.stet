@@ -4,7 +4,7 @@ part proofs/numerals
 
 import big { Integer, Nat, exponents_add, power }
 import ./decimals { decimal_value }
-import ./number { Number }
+import ./number { Number, minus_is_below_zero }
 import ./ratio { equal_fractions, reduced }
 import ./writing {
   are_digits, has_one_digit_first, is_decimal_of, is_numeral_of, is_plain, takes_exponent,

@@ -14,12 +14,6 @@ spec fn is_unsigned_word(word: [u8]) -> Bool {
   word.size > 0 and word[0] != '-' and every byte in word { byte is '0'..='9' | '.' | 'e' | '-' }
 }
 
-proof fn minus_is_below_zero(integer: Integer) {
-  claim integer.negative == (integer.value() < 0)
-
-  integer.magnitude.equals_by_value(Nat.zero())
-}
-
 proof fn digits_join(front: [u8], back: [u8]) {
   decreases back.size
   claim value_of_digits(front + back, 10)
