@@ -7,7 +7,7 @@
 //   A typed number           Its work                                          read_number
 //   A name, -A or A'         1 for each row, and the work of each number.      pay_for_copy
 //                            With no rows, 1 for each column
-//   A part, filler or size   As for a copy of it                               make
+//   A part, filler or size   As for a copy of it                               make, make_row
 //   A range                  For each number, the work of the longer of its    admit_range
 //                            start and its step
 //   An elementwise operator  1 for each row, and a calculation for each        admit_elementwise
@@ -107,16 +107,31 @@ pub fn Budget.pay_for_copy(edit self, matrix: Matrix) fails Problem {
   }
 }
 
-// Makes a part, filler or the answer of `size`, from copies of the numbers that `element` gives.
-// It costs what a copy of it would, and nothing is made until it's checked and paid for.
+// Makes a part or filler, from copies of the numbers that `element` gives. It costs what a copy of
+// it would, and nothing is made until it's checked and paid for.
 pub inline fn Budget.make(edit self, shape: Shape, element: fn(Size, Size) -> read Number) -> Matrix
     fails Problem {
   @admit_shape(shape)
   Matrix.filled_by(shape, (row, column) => {
     invariant shape.extent() <= old @work_left - @work_left
 
-    @admit_element(element(row, column))
+    number = element(row, column)
+    @admit_element(number)
+    number
   })
+}
+
+// As `make`, for a row of numbers that are already made, and so needn't be copied.
+pub fn Budget.make_row(edit self, take numbers: List<Number>) -> Matrix fails Problem {
+  shape = Shape { rows: 1, columns: numbers.size }
+  @admit_shape(shape)
+  for number in numbers {
+    invariant shape.extent() <= old @work_left - @work_left
+
+    @admit_element(number)
+  }
+
+  Matrix.from_row(numbers)
 }
 
 // Checks a matrix that's about to be made, and pays as if all its numbers were short.
@@ -129,18 +144,14 @@ fn Budget.admit_shape(edit self, shape: Shape) fails Problem {
   @spend(if shape.rows == 0 { shape.columns } else { i128(shape.rows) * (shape.columns + 1) })
 }
 
-// Returns a copy of `number` for such a matrix, once it's checked and any extra length is paid for.
-fn Budget.admit_element(edit self, number: Number) -> Number fails Problem {
-  claim if succeeds {
-    result == number and number.bit_length() <= @limits.max_number_bits
-  }
-
+// Checks a number for such a matrix, and pays for any extra length.
+fn Budget.admit_element(edit self, number: Number) fails Problem {
+  claim if succeeds { number.bit_length() <= @limits.max_number_bits }
   claim if fails problem { problem is :number_too_long(_) | :too_much_work(_) }
   claim @work_left <= old @work_left
 
   @check_number(number)
   @spend(work_for(number) - 1)
-  number
 }
 
 // Checks and pays for a range that's about to be expanded.

@@ -1,6 +1,5 @@
 // Blocks of zeros, of ones and of the identity, and the sizes that they're made from.
 
-import arrays
 import big { Integer }
 import ./budget { Budget, is_within }
 import ./errors { Problem }
@@ -88,7 +87,7 @@ pub fn size_along(shape: Shape, dimension: Matrix) -> Size? {
   }
 }
 
-pub fn row_of_sizes<count>(sizes: [Size; count], edit budget: Budget) -> Matrix fails Problem {
+pub fn row_of_sizes(sizes: [Size], edit budget: Budget) -> Matrix fails Problem {
   spec meant = whole_row(sizes, old budget.limits.max_elements)
 
   claim if succeeds { meant returns grid and grid_of(result) == grid }
@@ -97,11 +96,11 @@ pub fn row_of_sizes<count>(sizes: [Size; count], edit budget: Budget) -> Matrix 
     result.shape().extent() <= old budget.work_left - budget.work_left
   }
 
-  claim before Matrix.filled_by(made, _) { is_within(made, old budget.limits.max_elements) }
+  claim before Matrix.from_row(numbers) {
+    is_within(Shape { rows: 1, columns: numbers.size }, old budget.limits.max_elements)
+  }
 
-  shape = Shape { rows: 1, columns: sizes.size }
-  numbers = arrays.map(sizes, Number.from_int)
-  row = budget.make(shape, (_, column) => numbers[column])
-  prove every column in 0..shape.columns { row.rows[0][column].exact() == whole(sizes[column]) }
+  row = budget.make_row(sizes.map(Number.from_int))
+  prove every column in 0..sizes.size { row.rows[0][column].exact() == whole(sizes[column]) }
   row
 }
